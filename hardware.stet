@@ -2,6 +2,10 @@
 
 pub module
 
+// The time since the handheld started. It has to keep counting while the processor sleeps, tick at
+// least once a millisecond, and be right to 0.05%.
+pub type Uptime = Duration where it >= 0s
+
 // The receiver's power switch and serial line. None of these may wait for the receiver to answer.
 pub port Receiver {
   // The receiver has to be ready for commands once this has turned it on.
@@ -13,4 +17,13 @@ pub port Receiver {
   // if none are waiting.
   read(edit buffer: [u8]) -> Size
     guarded claim result <= buffer.size
+}
+
+pub type Slot = Int where 0 <= it < 32
+
+// 2 KiB that survive a power loss, such as an EEPROM. The driver checks all that it reads, so a
+// write may be torn or lost, and a read that goes wrong can return any bytes.
+pub port OrbitMemory {
+  read(slot: Slot) -> [u8; 64]
+  write(slot: Slot, page: [u8; 64])
 }

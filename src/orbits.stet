@@ -1,0 +1,99 @@
+// Saves each satellite's orbit data, tracks when it expires, and loads it into the receiver.
+
+must not panic
+
+import crc
+import /hardware { OrbitMemory, Receiver }
+import ./frames { Orbit, Satellite, SatelliteSet, satellite_count }
+
+// Data is only loaded if it will outlast the longest search.
+const load_margin = 2m
+
+// No real data lasts longer. If some seems to, either it or our time is wrong.
+const longest_life = 4h
+
+// Only the expiry times are kept here. The data stays in the memory, in the slot that has its
+// satellite's number, so a torn write can only lose the data that it was replacing.
+pub type Orbits { expiries: [Moment?; satellite_count] }
+
+pub fn Orbits.restore() -> Orbits {
+  var orbits = Orbits { expiries: [none; satellite_count] }
+  for satellite in 0..satellite_count { _ = orbits.read(satellite) }
+  orbits
+}
+
+// Reads a slot, and corrects our record of it, so that a refresh will make up for any damage.
+fn Orbits.read(edit self, satellite: Satellite) -> Orbit? {
+  claim if result is some(orbit) {
+    is_undamaged(orbit.frame) and orbit.expires.micros() == expiry_micros(orbit.frame)
+  }
+
+  page = OrbitMemory.read(satellite)
+  if frames.parse(page) is some(:orbit(orbit)) and orbit.satellite == satellite {
+    @expiries[satellite] = orbit.expires
+    return orbit
+  }
+
+  @expiries[satellite] = none
+  none
+}
+
+pub fn Orbits.save(edit self, orbit: Orbit) {
+  // Most downloads repeat what's saved, and writing it again would only wear the memory.
+  if @read(orbit.satellite) == orbit { return }
+
+  OrbitMemory.write(orbit.satellite, orbit.frame)
+  _ = @read(orbit.satellite)  // The write may not have worked.
+}
+
+pub fn Orbits.expiry(self, satellite: Satellite) -> Moment? { @expiries[satellite] }
+
+// How much longer a satellite's data can be loaded, which is 0s if it can't be now.
+fn Orbits.life_left(self, satellite: Satellite, time: Moment) -> Duration {
+  expires = @expiries[satellite] else return 0s
+  if load_margin < expires - time <= longest_life { expires - time - load_margin } else { 0s }
+}
+
+// How much longer there will be data to load for at least `count` satellites.
+pub fn Orbits.lasts_for(self, count: Int, time: Moment) -> Duration {
+  var lives = [0s; satellite_count]
+  for satellite in 0..satellite_count { lives[satellite] = @life_left(satellite, time) }
+
+  var longest = 0s
+  for life in lives {
+    if life > longest and lives.count(other => other >= life) >= count { longest = life }
+  }
+
+  longest
+}
+
+// Loads the data that's good at `time` and that the receiver doesn't hold, and returns what it then
+// holds. Each frame is checked as it's sent, since it may have decayed since it was last read.
+pub fn Orbits.load(edit self, held: SatelliteSet, time: Moment) -> SatelliteSet {
+  // Expired or damaged orbit data is never loaded.
+  claim before Receiver.write(frame) {
+    is_undamaged(frame) and expiry_micros(frame) > time.micros() + 120_000_000
+  }
+
+  var loaded = held
+  for satellite in 0..satellite_count {
+    if (held & frames.only(satellite)) != 0 or @life_left(satellite, time) == 0s { continue }
+    orbit = @read(satellite) else continue
+    if @life_left(satellite, time) == 0s { continue }
+
+    Receiver.write(orbit.frame)
+    loaded |= frames.only(satellite)
+  }
+
+  loaded
+}
+
+// These two follow RECEIVER.md, and not the parser.
+spec fn is_undamaged(frame: [u8]) -> Bool {
+  frame.size == 64
+    and frame[0] == 0xa5
+    and frame[1] == 0x12
+    and frame.load_le32(60) == crc.crc32_of(0, frame[..60])
+}
+
+spec fn expiry_micros(frame: [u8]) -> Int { Int(frame.le32(3) else 0) * 1_000_000 }
