@@ -24,6 +24,6 @@ pub type Slot = Int where 0 <= it < 32
 // 2 KiB that survive a power loss, such as an EEPROM. The driver checks all that it reads, so a
 // write may be torn or lost, and a read that goes wrong can return any bytes.
 pub port OrbitMemory {
-  read(slot: Slot) -> [u8; 64]
-  write(slot: Slot, page: [u8; 64])
+  read_page(slot: Slot) -> [u8; 64]
+  write_page(slot: Slot, page: [u8; 64])
 }

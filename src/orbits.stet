@@ -28,7 +28,7 @@ fn Orbits.read(edit self, satellite: Satellite) -> Orbit? {
     is_undamaged(orbit.frame) and orbit.expires.micros() == expiry_micros(orbit.frame)
   }
 
-  page = OrbitMemory.read(satellite)
+  page = OrbitMemory.read_page(satellite)
   if frames.parse(page) is some(:orbit(orbit)) and orbit.satellite == satellite {
     @expiries[satellite] = orbit.expires
     return orbit
@@ -42,7 +42,7 @@ pub fn Orbits.save(edit self, orbit: Orbit) {
   // Most downloads repeat what's saved, and writing it again would only wear the memory.
   if @read(orbit.satellite) == orbit { return }
 
-  OrbitMemory.write(orbit.satellite, orbit.frame)
+  OrbitMemory.write_page(orbit.satellite, orbit.frame)
   _ = @read(orbit.satellite)  // The write may not have worked.
 }
 

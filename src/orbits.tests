@@ -7,9 +7,9 @@ const dusk = Moment.from_seconds(dusk_seconds)
 shared type Memory { pages: [[u8; 64]; 32] = [[0xff; 64]; 32], bytes_per_write: Size = 64 }
 
 Memory is OrbitMemory {
-  fn read(self, slot: Slot) -> [u8; 64] { @pages[slot] }
+  fn read_page(self, slot: Slot) -> [u8; 64] { @pages[slot] }
 
-  fn write(edit self, slot: Slot, page: [u8; 64]) {
+  fn write_page(edit self, slot: Slot, page: [u8; 64]) {
     @pages[slot][..@bytes_per_write].copy_from(page[..@bytes_per_write])
   }
 }
@@ -56,16 +56,16 @@ test "data that the receiver holds isn't loaded again" {
 
 test "data that decays after it's saved is forgotten" (at: u8, bit: u8) {
   var orbits = saved([1h])
-  var page = OrbitMemory.read(0)
+  var page = OrbitMemory.read_page(0)
   page[at % 64] ^= u8(1) << (bit % 8)
-  OrbitMemory.write(0, page)
+  OrbitMemory.write_page(0, page)
   expect orbits.load(0, dusk) == 0
   expect orbits.expiry(0) is none
 }
 
 test "a slot that turns out to have older data, or another satellite's, isn't loaded" {
   var orbits = saved([1h])
-  OrbitMemory.write(0, each(orbit_lasting(0, -1h), orbit_lasting(1, 1h)).frame)
+  OrbitMemory.write_page(0, each(orbit_lasting(0, -1h), orbit_lasting(1, 1h)).frame)
   expect orbits.load(0, dusk) == 0
 }
 
@@ -76,7 +76,7 @@ test "a torn write doesn't count as saved" with OrbitMemory = Memory { bytes_per
 test "the same data is only written once" {
   var orbits = saved([1h])
   orbits.save(orbit_lasting(0, 1h))
-  expect OrbitMemory.write.calls.size == 1
+  expect OrbitMemory.write_page.calls.size == 1
 }
 
 test "the data lasts until too few satellites have any" {
