@@ -18,7 +18,7 @@ fn Handheld.reports_in(edit self, duration: Duration) -> List<Report> {
   @sleep_until(@uptime() + duration)
   var inbox = Inbox.new(), reports = List<Report>()
   with Receiver = edit self {
-    while inbox.fill() {
+    while inbox.fill() > 0 {
       while inbox.next() is some(report) { reports.push(report) }
     }
   }

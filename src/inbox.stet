@@ -12,15 +12,15 @@ pub type Inbox { buffer: [u8; capacity], start: Size, end: Size } where start <=
 
 pub fn Inbox.new() -> Inbox { Inbox { buffer: [0; capacity], start: 0, end: 0 } }
 
-// Reads more bytes, and returns false if there weren't any. Call this once `next` has returned
+// Reads more bytes, and returns how many there were. Call this once `next` has returned
 // none, which leaves less than a frame in the buffer.
-pub fn Inbox.fill(edit self) -> Bool {
+pub fn Inbox.fill(edit self) -> Size {
   kept = @end - @start
   @buffer.copy_items(@start, 0, kept)
   count = Receiver.read(edit @buffer[kept..])
   @start = 0
   @end = kept + count
-  count > 0
+  count
 }
 
 pub fn Inbox.unparsed(self) -> Size { @end - @start }

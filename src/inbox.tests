@@ -18,7 +18,7 @@ Line is Receiver {
 fn received(take bytes: List<u8>, chunk_size: ChunkSize) -> List<Report> {
   var inbox = Inbox.new(), found = List<Report>()
   with Receiver = Line { bytes, chunk_size } {
-    while inbox.fill() {
+    while inbox.fill() > 0 {
       while inbox.next() is some(report) { found.push(report) }
     }
   }

@@ -1,0 +1,97 @@
+// One stretch of time for which the receiver is on, and what it has reported so far.
+
+must not panic
+
+import /hardware { Receiver, Uptime }
+import ./frames { Report, SatelliteSet, Search, Status, satellites_for_position }
+import ./inbox { Inbox }
+import ./orbits { Orbits }
+import ./sky_clock
+
+// A full search has found all that it can, and read the time, within 12 s.
+const sweep_time = 15s
+
+// Reports and signals may drop out for this long before we give up on them.
+const patience = 5s
+
+pub type Session {
+  pub readonly powered_at: Uptime,
+  inbox: Inbox = Inbox.new(),
+  is_line_clear: Bool = false,
+  search: Search? = none,
+  held: SatelliteSet = 0,
+  asked_at: Uptime,      // When the search was last asked for.
+  answered_at: Uptime,   // When the receiver last said that it was searching.
+  promising_at: Uptime,  // When it last heard enough satellites to get a position.
+}
+
+pub fn Session.start(now: Uptime) -> Session {
+  Receiver.set_power(true)
+  Session { powered_at: now, asked_at: now, answered_at: now, promising_at: now }
+}
+
+// Reads more bytes, and returns how many. Until the line has been empty once they're dropped, since
+// a position that's left from an earlier session would have a stamp that looks new.
+pub fn Session.fill(edit self) -> Size {
+  count = @inbox.fill()
+  if count == 0 { @is_line_clear = true }
+  if not @is_line_clear { @inbox = Inbox.new() }
+  count
+}
+
+pub fn Session.next_report(edit self, now: Uptime) -> Report? {
+  claim if result is not none { @unparsed() < (old self).unparsed() }
+
+  report = try @inbox.next()
+  if report is :status(status) { @note(status, now) }
+  report
+}
+
+pub fn Session.unparsed(self) -> Size { @inbox.unparsed() }
+
+// The receiver's word replaces our own record, so a command that was lost gets sent again.
+fn Session.note(edit self, status: Status, now: Uptime) {
+  @search = status.search
+  @held = status.held
+  if status.search is not none { @answered_at = now }
+
+  useful = (status.heard & status.held) | status.strong
+  if useful.count_ones() >= satellites_for_position { @promising_at = now }
+}
+
+// The earliest uptime that a stamp can stand for. This doesn't depend on when the report was read,
+// so one that has waited in a buffer can't pass for new. It's none if the stamp is in the future.
+pub fn Session.earliest(self, stamp_ms: u32, now: Uptime) -> Uptime? {
+  claim if result is some(uptime) {
+    uptime <= now and uptime.micros() <= @powered_at.micros() + stamp_ms * 999
+  }
+
+  stamp = Int(stamp_ms) * 1ms
+  uptime = @powered_at + (stamp - sky_clock.max_drift(stamp))
+  if uptime <= now { uptime } else { none }
+}
+
+pub fn Session.load(edit self, edit orbits: Orbits, time: Moment) {
+  @held = orbits.load(@held, time)
+}
+
+pub fn Session.ask_for(edit self, search: Search, now: Uptime) {
+  claim before Receiver.write(frame) { frame.size == 6 }
+
+  if @search == search { return }
+
+  Receiver.write(frames.command(search))
+  @search = search
+  @asked_at = now
+}
+
+pub fn Session.is_unresponsive(self, now: Uptime) -> Bool { now - @answered_at >= patience }
+
+fn Session.has_swept(self, now: Uptime) -> Bool {
+  @search == :full_search and now - @asked_at >= sweep_time
+}
+
+// True if a full search hears too few satellites for more waiting to bring a position.
+pub fn Session.is_hopeless(self, wanted_since: Uptime, now: Uptime) -> Bool {
+  @has_swept(now) and now - max(@promising_at, wanted_since) >= patience
+}

@@ -1,0 +1,102 @@
+import nestfix { AlreadyMarking }
+import ./rig { Rig, is_at }
+
+test "the first nest takes a full search, and the next a warm start" {
+  var rig = Rig.new()
+  for expected in [39s, 5s] {
+    (outcome, took) = rig.mark()
+    expect outcome is :marked(fix) and is_at(fix, rig.handheld.place) and fix.quality == :good
+    expect took == expected and not rig.handheld.is_powered()
+  }
+
+  expect rig.handheld.powered_time == 44s
+}
+
+test "under palms, saved orbit data gives a fair fix" {
+  var rig = Rig.warmed_up()
+  rig.handheld.cover = :palms
+  (outcome, took) = rig.mark()
+  expect outcome is :marked(fix) and fix.quality == :fair and fix.positions == 10
+  expect took == 12s
+}
+
+test "with no orbit data, a search under trees is abandoned after one sweep" {
+  var rig = Rig.new()
+  rig.handheld.cover = each(:palms, :forest)
+  expect rig.mark() == (:no_sky, 15s)
+  expect not rig.handheld.is_powered()
+}
+
+test "in the forest, a warm start widens to a full search and is then abandoned" {
+  var rig = Rig.warmed_up()
+  rig.handheld.cover = :forest
+  expect rig.mark() == (:no_sky, 21s)
+  expect not rig.handheld.is_powered()
+}
+
+test "a fix that's cut short is returned as poor" {
+  var rig = Rig.warmed_up()
+  rig.driver.press(rig.handheld.uptime())
+  _ = rig.poll()
+  rig.wait(3s)
+  rig.handheld.cover = :forest
+  expect rig.answer() is :marked(fix) and fix.positions == 1 and fix.quality == :poor
+}
+
+test "signals that keep fading are given up on at the deadline" {
+  var rig = Rig.new()
+  rig.driver.press(0s)
+  for _ in 0..3 {
+    rig.wait(20s)
+    rig.handheld.cover = :palms
+    rig.wait(2s)
+    rig.handheld.cover = :open
+  }
+
+  expect rig.answer() == :timed_out
+  expect rig.handheld.powered_time == 75s and not rig.handheld.is_powered()
+}
+
+test "a receiver that ignores its commands is turned off" {
+  var rig = Rig.new()
+  rig.handheld.command_loss_rate = 1.0
+  expect rig.mark() == (:no_answer, 5s)
+  expect not rig.handheld.is_powered()
+}
+
+test "lost commands and orbit data are sent again" {
+  var rig = Rig.warmed_up()
+  pressed_at = rig.handheld.uptime()
+  rig.handheld.command_loss_rate = 1.0
+  rig.driver.press(pressed_at)
+  _ = rig.poll()
+  rig.handheld.command_loss_rate = 0.0
+  expect rig.answer() is :marked(_)
+  expect rig.handheld.uptime() - pressed_at == 6s
+}
+
+test "a second press is refused until the first is answered" {
+  var rig = Rig.new()
+  rig.driver.press(0s)
+  expect rig.driver.press(0s) fails AlreadyMarking {}
+}
+
+test "after a power loss, saved data is restored as soon as the time is known" {
+  var rig = Rig.warmed_up()
+  rig.lose_power(10m)
+  (outcome, took) = rig.mark()
+  expect outcome is :marked(_) and took == 11s
+}
+
+test "data that expired or decayed while the power was off is downloaded again" {
+  var rig = Rig.warmed_up()
+  is_decayed = each(false, true)
+  if is_decayed {
+    for edit page in rig.handheld.pages { page[20] ^= 1 }
+  }
+
+  // After twelve hours, the same satellites are up again.
+  rig.lose_power(if is_decayed { 1m } else { 12h })
+  (outcome, took) = rig.mark()
+  expect outcome is :marked(_) and took == 39s
+}
