@@ -1,0 +1,48 @@
+// Decides what the battery can spare for background work.
+
+must not panic
+
+import /hardware { Uptime }
+import ./mark { longest_mark }
+
+// In microamp-seconds.
+pub type Charge = Int
+
+// While the receiver is on, the budget allows for this long between polls.
+pub const longest_poll_gap = 1s
+
+pub data Plan {
+  nests: u32,           // How many more nests to keep charge for.
+  dawn: Uptime,         // When the patrol ends.
+  idle_microamps: u32,  // The most that the handheld draws on average, apart from the receiver.
+  receiver_microamps: u32 = 25_000,
+}
+
+// Enough to stay on until dawn, and to mark each nest by the longest search that's allowed.
+pub fn Plan.reserve(self, now: Uptime) -> i128 {
+  i128(@nests) * @cost_of(longest_mark + longest_poll_gap)
+    + drawn(@idle_microamps, max(@dawn - now, 0s))
+}
+
+// True if the receiver can be on for `duration` without touching the reserve.
+pub fn Plan.can_spare(self, duration: Duration, charge: Charge, now: Uptime) -> Bool {
+  claim if result and duration >= 1s { @survives_a_second(charge, now) }
+
+  charge - @cost_of(duration) >= @reserve(now)
+}
+
+fn Plan.cost_of(self, duration: Duration) -> i128 {
+  drawn(Int(@idle_microamps) + @receiver_microamps, duration)
+}
+
+fn drawn(microamps: Int, duration: Duration) -> i128 {
+  i128(microamps) * duration.micros().ceil_div(1_000_000)
+}
+
+// After another second with the receiver on, `charge` still covers 76 s of it for each nest, and
+// idling until dawn. This is in microamp-microseconds, so that nothing is rounded.
+pub spec fn Plan.survives_a_second(self, charge: Int, now: Uptime) -> Bool {
+  powered = (1 + 76 * Int(@nests)) * (Int(@idle_microamps) + @receiver_microamps) * 1_000_000
+  idle = max(@dawn.micros() - now.micros(), 0) * @idle_microamps
+  charge * 1_000_000 >= powered + idle
+}
