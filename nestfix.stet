@@ -9,9 +9,11 @@ must not panic
 
 import ./hardware { OrbitMemory, Receiver, Uptime }
 import ./src/average
+import ./src/budget { longest_poll_gap }
 import ./src/frames { Report, Search, satellites_for_position }
 import ./src/mark { Mark }
 import ./src/orbits { Orbits }
+import ./src/schedule { Schedule, longest_refresh, satellites_wanted, shortest_rest }
 import ./src/session { Session }
 import ./src/sky_clock { SkyClock }
 
@@ -19,9 +21,13 @@ pub type Longitude = frames.Longitude
 
 pub type Latitude = frames.Latitude
 
+pub type Plan = budget.Plan
+pub type Charge = budget.Charge
 pub type Fix = average.Fix
 pub type Quality = average.Quality
 pub type Satellite = frames.Satellite
+
+pub const milliamp_hour: Charge = 3_600_000
 
 // The receiver reports once a second. Polling more often lets us turn it off soon after a report.
 const poll_interval = 250ms
@@ -47,16 +53,18 @@ AlreadyMarking is Shown {
 }
 
 pub unique type Driver {
+  pub plan: Plan,  // Each fix takes one off its `nests`. Poll after you change it.
   orbits: Orbits,
+  schedule: Schedule = Schedule.new(),
   clock: SkyClock? = none,   // This is none until a satellite has given the time.
   session: Session? = none,  // This is none while the receiver is off.
   mark: Mark? = none,
 }
 
-// Starts the driver with whatever orbit data has survived in the memory.
-pub fn Driver.new() -> Driver uses Receiver, OrbitMemory {
+// Starts the driver with whatever orbit data has survived in the memory. Poll next.
+pub fn Driver.new(plan: Plan) -> Driver uses Receiver, OrbitMemory {
   Receiver.set_power(false)  // A reset of the processor alone may have left it on.
-  Driver { orbits: Orbits.restore() }
+  Driver { plan, orbits: Orbits.restore() }
 }
 
 // Turns the receiver off, and drops any press that hasn't been answered.
@@ -76,19 +84,23 @@ pub fn Driver.press(edit self, now: Uptime) fails AlreadyMarking {
   @mark = Mark.new(now)
 }
 
-// Does whatever is due. Polling early does no harm.
-pub fn Driver.poll(edit self, now: Uptime) -> Step uses Receiver, OrbitMemory {
+// Does whatever is due. `charge` is the least that may be left in the battery. Polling early does
+// no harm, but while the receiver is on, the reserve relies on a poll at least once a second.
+pub fn Driver.poll(edit self, now: Uptime, charge: Charge) -> Step uses Receiver, OrbitMemory {
   @listen(now)
   outcome = @outcome(now)
-  if outcome is not none { @mark = none }
+  if outcome is some(ending) { @finish_mark(ending, now) }
 
   if @mark is some(mark) {
     @run(@search_for(mark, now), now)
-    return Step { outcome, next_poll: now + poll_interval }
+  } else if @keep_refreshing(now, charge) {
+    @run(:full_search, now)
+  } else {
+    if @session.take() is not none { Receiver.set_power(false) }
+    return Step { outcome, next_poll: @next_wakeup(now) }
   }
 
-  if @session.take() is not none { Receiver.set_power(false) }
-  Step { outcome, next_poll: none }
+  Step { outcome, next_poll: now + poll_interval }
 }
 
 fn Driver.listen(edit self, now: Uptime) {
@@ -134,6 +146,17 @@ fn Driver.setback(self, mark: Mark, now: Uptime) -> Outcome? {
   if session.is_hopeless(mark.pressed_at, now) { :no_sky } else { none }
 }
 
+fn Driver.finish_mark(edit self, outcome: Outcome, now: Uptime) {
+  @mark = none
+  match outcome {
+    :marked(_) => {
+      if @plan.nests > 0 { @plan.nests -= 1 }
+      if @session is some(session) and session.has_open_sky() { @schedule.note_open_sky() }
+    }
+    :no_sky | :timed_out | :no_answer => @schedule.postpone(now)
+  }
+}
+
 fn Driver.search_for(self, mark: Mark, now: Uptime) -> Search {
   can_start_warm = @orbits_last_for(satellites_for_position, now) > 0s
   if can_start_warm and now - mark.pressed_at < warm_start_time {
@@ -141,6 +164,46 @@ fn Driver.search_for(self, mark: Mark, now: Uptime) -> Search {
   } else {
     :full_search
   }
+}
+
+// Starts, continues or ends a background refresh, and returns true if one is then running.
+fn Driver.keep_refreshing(edit self, now: Uptime, charge: Charge) -> Bool {
+  is_due = @refresh_due_at(now) == now
+  if @schedule.started_at is some(started_at) {
+    is_over = now - started_at >= longest_refresh or @is_refresh_done(is_due, now)
+    if is_over or not @plan.can_spare(longest_poll_gap, charge, now) {
+      @schedule.finish(is_due, @has_downloaded_any(), now)
+    }
+  } else if is_due and now >= @schedule.rests_until {
+    // Half a download is worth nothing, so we only begin what we can afford to finish.
+    if @plan.can_spare(longest_refresh + longest_poll_gap, charge, now) { @schedule.start(now) }
+  }
+
+  @schedule.started_at is not none
+}
+
+fn Driver.is_refresh_done(self, is_due: Bool, now: Uptime) -> Bool {
+  session = @session else return true
+
+  // After a power loss, learning the time may show that the saved data is fresh enough.
+  only_needed_time = not is_due and not @has_downloaded_any()
+  only_needed_time or session.has_downloaded_all(now) or session.is_unresponsive(now)
+}
+
+fn Driver.has_downloaded_any(self) -> Bool {
+  @session is some(session) and session.has_downloaded_any()
+}
+
+fn Driver.refresh_due_at(self, now: Uptime) -> Uptime? {
+  schedule.due_at(@orbits_last_for(satellites_wanted, now), @plan.dawn, now)
+}
+
+fn Driver.next_wakeup(self, now: Uptime) -> Uptime? {
+  ready_at = max(try @refresh_due_at(now), @schedule.rests_until)
+
+  // If it's ready now, the battery couldn't spare it. That can change, as the reserve shrinks.
+  wakeup = if ready_at > now { ready_at } else { now + shortest_rest }
+  if wakeup < @plan.dawn { wakeup } else { none }
 }
 
 fn Driver.orbits_last_for(self, count: Int, now: Uptime) -> Duration {

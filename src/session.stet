@@ -20,6 +20,8 @@ pub type Session {
   is_line_clear: Bool = false,
   search: Search? = none,
   held: SatelliteSet = 0,
+  strong: SatelliteSet = 0,
+  downloaded: SatelliteSet = 0,
   asked_at: Uptime,      // When the search was last asked for.
   answered_at: Uptime,   // When the receiver last said that it was searching.
   promising_at: Uptime,  // When it last heard enough satellites to get a position.
@@ -43,7 +45,12 @@ pub fn Session.next_report(edit self, now: Uptime) -> Report? {
   claim if result is not none { @unparsed() < (old self).unparsed() }
 
   report = try @inbox.next()
-  if report is :status(status) { @note(status, now) }
+  match report {
+    :status(status) => @note(status, now)
+    :orbit(orbit) => @downloaded |= frames.only(orbit.satellite)
+    :position(_) => {}
+  }
+
   report
 }
 
@@ -53,6 +60,7 @@ pub fn Session.unparsed(self) -> Size { @inbox.unparsed() }
 fn Session.note(edit self, status: Status, now: Uptime) {
   @search = status.search
   @held = status.held
+  @strong = status.strong
   if status.search is not none { @answered_at = now }
 
   useful = (status.heard & status.held) | status.strong
@@ -95,3 +103,12 @@ fn Session.has_swept(self, now: Uptime) -> Bool {
 pub fn Session.is_hopeless(self, wanted_since: Uptime, now: Uptime) -> Bool {
   @has_swept(now) and now - max(@promising_at, wanted_since) >= patience
 }
+
+pub fn Session.has_downloaded_any(self) -> Bool { @downloaded != 0 }
+
+// True if a full search has found no strong signal that's still to be downloaded from.
+pub fn Session.has_downloaded_all(self, now: Uptime) -> Bool {
+  @has_swept(now) and (@strong & ~@downloaded) == 0
+}
+
+pub fn Session.has_open_sky(self) -> Bool { @strong.count_ones() >= satellites_for_position }

@@ -1,6 +1,6 @@
 // A driver on a simulated handheld, with the loop that a program would run.
 
-import nestfix { Driver, Fix, Outcome }
+import nestfix { Driver, Fix, Outcome, Charge, Plan, milliamp_hour }
 import /hardware { OrbitMemory, Receiver, Uptime }
 import /simulator { Handheld, Place }
 
@@ -11,9 +11,16 @@ pub unique data Rig {
   lateness: Duration = 0s,
 }
 
-pub fn Rig.new() -> Rig {
-  var handheld = Handheld.new(0)
-  driver = with Receiver, OrbitMemory = edit handheld { Driver.new() }
+// Unless it's given a later dawn, a rig makes no background refreshes.
+pub fn Rig.new(
+  dawn: Uptime = 0s,
+  nests: u32 = 20,
+  charge: Charge = 100 * milliamp_hour,
+  seed: Int = 0,
+) -> Rig {
+  var handheld = Handheld.new(charge, seed)
+  plan = Plan { nests, dawn, idle_microamps: simulator.idle_microamps }
+  driver = with Receiver, OrbitMemory = edit handheld { Driver.new(plan) }
   Rig { handheld, driver }
 }
 
@@ -27,7 +34,8 @@ pub fn Rig.warmed_up() -> Rig {
 
 pub fn Rig.poll(edit self) -> Outcome? {
   now = @handheld.uptime()
-  step = with Receiver, OrbitMemory = edit @handheld { @driver.poll(now) }
+  charge = @handheld.charge()
+  step = with Receiver, OrbitMemory = edit @handheld { @driver.poll(now, charge) }
   @next_poll = step.next_poll
   step.outcome
 }
@@ -58,8 +66,9 @@ pub fn Rig.answer(edit self) -> Outcome {
 }
 
 pub fn Rig.lose_power(edit self, outage: Duration) {
+  plan = Plan { ..@driver.plan, dawn: max(@driver.plan.dawn - @handheld.uptime() - outage, 0s) }
   @handheld.lose_power(outage)
-  @driver = with Receiver, OrbitMemory = edit @handheld { Driver.new() }
+  @driver = with Receiver, OrbitMemory = edit @handheld { Driver.new(plan) }
   @next_poll = 0s
 }
 

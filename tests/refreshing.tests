@@ -1,0 +1,99 @@
+import ./rig { Rig, is_at }
+
+test "a few refreshes keep every nest of the night to a warm start" {
+  var rig = Rig.new(dawn: 12h)
+  for _ in 0..40 {
+    rig.wait(17.9m)
+    (outcome, took) = rig.mark()
+    expect outcome is :marked(fix) and fix.quality == :good and took <= 6s
+  }
+
+  expect rig.handheld.powered_time <= 40 * 5s + 10 * 36s
+}
+
+test "a refresh ends with its downloads, and the driver sleeps until the next is due" {
+  var rig = Rig.new(dawn: 12h)
+  rig.wait(1h)
+  expect rig.handheld.powered_time == 36s
+
+  expiries = List.filled_by(32, at => at).filter_map(at => rig.driver.orbit_expiry(at)).sorted()
+  runs_low = 1h + (expiries[expiries.size - 6] - rig.handheld.time)
+  expect rig.next_poll is some(wakeup) and runs_low - 23m < wakeup < runs_low - 22m
+}
+
+test "there's no wakeup if the data will last until dawn" {
+  var rig = Rig.new(dawn: 1h)
+  rig.wait(1m)
+  expect rig.next_poll is none
+}
+
+test "refreshes in the forest are short, and further and further apart" {
+  var rig = Rig.new(dawn: 12h)
+  rig.handheld.cover = :forest
+  for rest in [5m, 10m, 20m, 20m] {
+    rig.wait(15s)
+    expect not rig.handheld.is_powered() and rig.next_poll == rig.handheld.uptime() + rest
+    rig.wait(rest)
+  }
+}
+
+test "a press that finds no sky isn't followed by a refresh in the same place" {
+  var rig = Rig.new(dawn: 12h)
+  rig.handheld.cover = :forest
+  expect rig.mark() == (:no_sky, 15s)
+  expect rig.next_poll == 15s + 5m and rig.driver.plan.nests == 20
+}
+
+test "a press under open sky brings on a refresh that was put off" {
+  var rig = Rig.new(dawn: 12h)
+  rig.wait(1m)
+  rig.handheld.cover = :palms
+  rig.wait(100m)
+  rig.handheld.cover = :open
+  expect rig.next_poll is some(wakeup) and wakeup > rig.handheld.uptime() + 1m
+  expect rig.mark().1 == 5s and rig.handheld.is_powered()
+}
+
+test "under a cliff, presses don't repeat a refresh that got all that it could" {
+  var rig = Rig.new(dawn: 12h)
+  rig.handheld.cover = :only(0x5555_5555)
+  rig.wait(1m)
+  expect rig.mark().0 is :marked(_) and not rig.handheld.is_powered()
+}
+
+test "after a power loss, the receiver is only on long enough to read the time" {
+  var rig = Rig.new(dawn: 12h)
+  rig.wait(5m)
+  rig.lose_power(5m)
+  rig.wait(5m)
+  expect rig.handheld.powered_time == 36s + 8s
+  expect rig.mark().1 == 5s
+}
+
+test "positions that a refresh measured before the press are left out, though they arrive later" {
+  var rig = Rig.new(dawn: 12h)
+  rig.wait(1m)
+  while not rig.handheld.is_powered() { rig.wait(1s) }
+
+  // Nothing is read for a while, so positions queue up, and one more is being measured.
+  rig.handheld.sleep_until(rig.handheld.uptime() + 12s + each(0..10) * 100ms)
+  rig.handheld.place.latitude += 50_000
+  expect rig.mark().0 is :marked(fix) and is_at(fix, rig.handheld.place) and fix.quality == :good
+}
+
+test "a refresh doesn't begin unless all of it fits above the reserve" {
+  needed = (20 * 76 + 61) * 25_400 + 3600 * 400
+  shortfall = each(0, 1)
+  var rig = Rig.new(dawn: 1h, nests: 20, charge: needed - shortfall)
+  rig.wait(1h)
+  expect rig.handheld.powered_time == if shortfall == 0 { 36s } else { 0s }
+}
+
+test "a refresh stops at once if the reserve grows, and a press still works" {
+  var rig = Rig.new(dawn: 12h)
+  rig.wait(10s)
+  rig.driver.plan.nests = 1000
+  rig.wait(1h)
+  expect rig.handheld.powered_time == 10.25s
+  expect rig.mark().0 is :marked(_) and rig.driver.plan.nests == 999
+}
