@@ -54,6 +54,7 @@ AlreadyMarking is Shown {
 
 pub unique type Driver {
   pub plan: Plan,  // Each fix takes one off its `nests`. Poll after you change it.
+  pub readonly latest_uptime: Uptime = 0s,  // A clock that ran backward would revive expired data.
   orbits: Orbits,
   schedule: Schedule = Schedule.new(),
   clock: SkyClock? = none,   // This is none until a satellite has given the time.
@@ -70,23 +71,71 @@ pub fn Driver.new(plan: Plan) -> Driver uses Receiver, OrbitMemory {
 // Turns the receiver off, and drops any press that hasn't been answered.
 pub fn Driver.stop(take self) uses Receiver { Receiver.set_power(false) }
 
+pub fn Driver.is_marking(self) -> Bool { @mark is not none }
+
+pub fn Driver.is_receiver_on(self) -> Bool { @session is not none }
+
 // When a satellite's saved orbit data expires, or none if it has no undamaged data.
 pub fn Driver.orbit_expiry(self, satellite: Satellite) -> Moment? { @orbits.expiry(satellite) }
 
 // Begins marking a nest. Poll next, and one of the polls that follow will return the outcome.
 pub fn Driver.press(edit self, now: Uptime) fails AlreadyMarking {
+  require now >= @latest_uptime
+
   claim fails == (old @mark is not none)
   claim if succeeds {
     @mark is some(mark) and mark.pressed_at == now and mark.positions().is_empty()
   }
 
   if @mark is not none { fail AlreadyMarking {} }
+  @latest_uptime = now
   @mark = Mark.new(now)
 }
 
 // Does whatever is due. `charge` is the least that may be left in the battery. Polling early does
 // no harm, but while the receiver is on, the reserve relies on a poll at least once a second.
 pub fn Driver.poll(edit self, now: Uptime, charge: Charge) -> Step uses Receiver, OrbitMemory {
+  require now >= @latest_uptime
+
+  // A position is dated by when the receiver measured it, and never by when it was read.
+  claim before Mark.offer(_, position, measured_at) {
+    powered_at = (old @session)?.powered_at else now
+    measured_at.micros() <= powered_at.micros() + position.stamp_ms * 999
+  }
+
+  // Only `load` sends orbit data, and it's given the latest that the time can be.
+  claim never uses Receiver.write except [Orbits.load, Session.ask_for]
+  claim before Orbits.load(_, _, time) { last SkyClock.latest(_, now) returned time }
+
+  // A refresh only goes on if the reserve will still be there at the next poll.
+  claim if @is_receiver_on() and not @is_marking() { @plan.survives_a_second(charge, now) }
+  claim if @is_receiver_on() { result.next_poll is some(next) and next <= now + 250ms }
+
+  // The reserve only gives up a nest's share when a nest is marked.
+  spec nests_marked = if result.outcome is some(:marked(_)) { 1 } else { 0 }
+  claim @plan == Plan { ..old @plan, nests: u32(max(Int(old @plan.nests) - nests_marked, 0)) }
+
+  // Each press gets one answer, within 75 s, and a refresh ends within 60 s.
+  claim (result.outcome is not none) == ((old self).is_marking() and not @is_marking())
+  claim if @mark is some(mark) {
+    (old @mark)?.pressed_at == mark.pressed_at and now < mark.pressed_at + 75s and @is_receiver_on()
+  }
+
+  claim if @is_receiver_on() and not @is_marking() {
+    started_at = old @schedule.started_at else now
+    @schedule.started_at == started_at and now - started_at < 60s
+  }
+
+  // The real switch follows `is_receiver_on`.
+  claim if @is_receiver_on() == (old self).is_receiver_on() {
+    Receiver.set_power never called
+  } else {
+    last Receiver.set_power(is_on) returned _ and is_on == @is_receiver_on()
+  }
+
+  claim terminates
+
+  @latest_uptime = now
   @listen(now)
   outcome = @outcome(now)
   if outcome is some(ending) { @finish_mark(ending, now) }
@@ -130,6 +179,8 @@ fn Driver.listen(edit self, now: Uptime) {
 
 // How the press ends, or none if there's no press or it's worth going on.
 fn Driver.outcome(self, now: Uptime) -> Outcome? {
+  claim if result is some(:marked(fix)) { @mark is some(mark) and mark.fix() == fix }
+
   mark = try @mark
   setback = @setback(mark, now)
   if setback is none and not mark.has_enough() { return none }
