@@ -5,7 +5,9 @@
 
 pub module
 
-must not panic
+// The stricter line would cover the ports' providers too, and the simulator panics on purpose.
+// bench/main.stet claims that the driver itself never does.
+must only panic explicitly
 
 import ./hardware { OrbitMemory, Receiver, Uptime }
 import ./src/average

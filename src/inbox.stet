@@ -1,6 +1,6 @@
 // Finds the reports in the stream of bytes from the receiver.
 
-must not panic
+must only panic explicitly
 
 import /hardware { Receiver }
 import ./frames { Report }

@@ -1,6 +1,6 @@
 // Saves each satellite's orbit data, tracks when it expires, and loads it into the receiver.
 
-must not panic
+must only panic explicitly
 
 import crc
 import /hardware { OrbitMemory, Receiver }

@@ -1,6 +1,6 @@
 // One stretch of time for which the receiver is on, and what it has reported so far.
 
-must not panic
+must only panic explicitly
 
 import /hardware { Receiver, Uptime }
 import ./frames { Report, SatelliteSet, Search, Status, satellites_for_position }

@@ -1,0 +1,67 @@
+// Times the driver on the busiest night there can be, with the receiver on for all twelve hours.
+// Its board can't allocate or panic, so this is also where that's proved of the driver.
+
+import nestfix { Driver, Plan, milliamp_hour }
+import /hardware { OrbitMemory, Receiver, Slot, Uptime }
+import /simulated/reports
+
+type Board { waiting: List<u8>, taken: Size, pages: [[u8; 64]; 32] } where taken <= waiting.size
+
+Board is Receiver {
+  fn set_power(self, _is_on: Bool) {}
+  fn write(self, _frame: [u8]) {}
+
+  fn read(edit self, edit buffer: [u8]) -> Size {
+    count = min(buffer.size, @waiting.size - @taken)
+    buffer[..count].copy_from(@waiting[@taken..@taken + count])
+    @taken += count
+    count
+  }
+}
+
+Board is OrbitMemory {
+  fn read_page(self, slot: Slot) -> [u8; 64] { @pages[slot] }
+  fn write_page(edit self, slot: Slot, page: [u8; 64]) { @pages[slot] = page }
+}
+
+// Presses the button whenever it's free, and returns true if a nest was marked.
+fn press_and_poll(edit driver: Driver, edit board: Board, now: Uptime) -> Bool {
+  require now >= driver.latest_uptime
+
+  claim never allocates
+  claim never panics
+
+  if not driver.is_marking() { driver.press(now) }
+  step = with Receiver, OrbitMemory = edit board { driver.poll(now, 1000 * milliamp_hour) }
+  step.outcome is some(:marked(_))
+}
+
+fn reports_at(now: Uptime, stamp_ms: u32) -> List<u8> {
+  seconds = u32(1_800_000_000 + now.seconds())
+  reports.status(stamp_ms, seconds, 1, 0xffff_ffff, [40; 32])
+    + reports.position(stamp_ms, 105_432_000, -835_024_000, 900, 12)
+    + reports.orbit(u8(seconds % 32), seconds + 7200)
+}
+
+fn main() {
+  var board = Board { waiting: [], taken: 0, pages: [[0; 64]; 32] }
+  plan = Plan { nests: 0, dawn: 0s, idle_microamps: 400 }
+  var driver = with Receiver, OrbitMemory = edit board { Driver.new(plan) }
+
+  polls = 12h / 250ms
+  var nests = 0, powered_at = 0s
+  started = Clock.monotonic()
+  for tick in 0..polls {
+    now = tick * 250ms
+    if not driver.is_receiver_on() {
+      powered_at = now
+    } else if (now - powered_at) % 1s == 0s {
+      board.waiting = reports_at(now, u32((now - powered_at).ms()))
+      board.taken = 0
+    }
+
+    nests += Int(press_and_poll(edit driver, edit board, now))
+  }
+
+  Console.print("{polls} polls marked {nests} nests in {Clock.monotonic() - started}")
+}
