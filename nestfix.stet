@@ -16,17 +16,15 @@ import ./src/frames { Report, Search, satellites_for_position }
 import ./src/mark { Mark }
 import ./src/orbits { Orbits }
 import ./src/schedule { Schedule, longest_refresh, satellites_wanted, shortest_rest }
-import ./src/session { Session }
+import ./src/session { Session, bytes_per_poll }
 import ./src/sky_clock { SkyClock }
-
-pub type Longitude = frames.Longitude
-
-pub type Latitude = frames.Latitude
 
 pub type Plan = budget.Plan
 pub type Charge = budget.Charge
 pub type Fix = average.Fix
 pub type Quality = average.Quality
+pub type Latitude = frames.Latitude
+pub type Longitude = frames.Longitude
 pub type Satellite = frames.Satellite
 
 pub const milliamp_hour: Charge = 3_600_000
@@ -36,10 +34,6 @@ const poll_interval = 250ms
 
 // A warm start that hasn't finished by now needs satellites that only a full search can find.
 const warm_start_time = 6s
-
-// This is over a minute of reports. Any more wait for the next poll, so a noisy line can't hang
-// one.
-const bytes_per_poll = 8192
 
 // How a press ended. `no_sky` means that too few satellites can be heard here, `timed_out` that
 // they kept fading, and `no_answer` that the receiver isn't working.
@@ -266,12 +260,8 @@ fn Driver.orbits_last_for(self, count: Int, now: Uptime) -> Duration {
 
 // Has the receiver on, searching, and holding all the orbit data that's known to be good.
 fn Driver.run(edit self, search: Search, now: Uptime) {
-  if @session is none {
-    @session = Session.start(now)
-    @listen(now)  // This clears the line before the first report can arrive.
-  }
-
-  edit session = @session else return
+  var session = @session.take() else Session.start(now)
   if @clock is some(clock) { session.load(edit @orbits, clock.latest(now)) }
   session.ask_for(search, now)
+  @session = session
 }

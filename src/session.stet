@@ -14,6 +14,9 @@ const sweep_time = 15s
 // Reports and signals may drop out for this long before we give up on them.
 const patience = 5s
 
+// This is over a minute of reports. The rest wait, so that a noisy line can't hang a poll.
+pub const bytes_per_poll = 8192
+
 pub type Session {
   pub readonly powered_at: Uptime,
   inbox: Inbox = Inbox.new(),
@@ -29,7 +32,17 @@ pub type Session {
 
 pub fn Session.start(now: Uptime) -> Session {
   Receiver.set_power(true)
-  Session { powered_at: now, asked_at: now, answered_at: now, promising_at: now }
+  var session = Session { powered_at: now, asked_at: now, answered_at: now, promising_at: now }
+
+  // The line is cleared now, before the first report can arrive.
+  var allowance = bytes_per_poll
+  while allowance > 0 {
+    count = session.fill()
+    if count == 0 { break }
+    allowance -= count
+  }
+
+  session
 }
 
 // Reads more bytes, and returns how many. Until the line has been empty once they're dropped, since
