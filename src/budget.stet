@@ -2,7 +2,7 @@
 
 must not panic
 
-import /hardware { Uptime }
+import ../hardware { Uptime }
 import ./mark { longest_mark }
 
 // In microamp-seconds.

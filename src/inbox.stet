@@ -2,7 +2,7 @@
 
 must only panic explicitly
 
-import /hardware { Receiver }
+import ../hardware { Receiver }
 import ./frames { Report }
 
 const capacity = 512

@@ -2,7 +2,7 @@
 
 must not panic
 
-import /hardware { Uptime }
+import ../hardware { Uptime }
 import ./average { Fix, max_positions }
 import ./frames { Position }
 

@@ -3,7 +3,7 @@
 must only panic explicitly
 
 import crc
-import /hardware { OrbitMemory, Receiver }
+import ../hardware { OrbitMemory, Receiver }
 import ./frames { Orbit, Satellite, SatelliteSet, satellite_count }
 
 // Data is only loaded if it will outlast the longest search.

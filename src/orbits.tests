@@ -1,4 +1,4 @@
-import /hardware { Slot }
+import ../hardware { Slot }
 import /simulated/reports
 
 const dusk_seconds = 1_800_000_000

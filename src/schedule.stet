@@ -2,7 +2,7 @@
 
 must not panic
 
-import /hardware { Uptime }
+import ../hardware { Uptime }
 
 // Two more than a position needs, since some will be behind trees.
 pub const satellites_wanted = 6

@@ -2,7 +2,7 @@
 
 must only panic explicitly
 
-import /hardware { Receiver, Uptime }
+import ../hardware { Receiver, Uptime }
 import ./frames { Report, SatelliteSet, Search, Status, satellites_for_position }
 import ./inbox { Inbox }
 import ./orbits { Orbits }

@@ -2,7 +2,7 @@
 
 must not panic
 
-import /hardware { Uptime }
+import ../hardware { Uptime }
 
 // The receiver reported `time`, in whole seconds, no earlier than the uptime `read_at`.
 pub data SkyClock { time: Moment, read_at: Uptime }
