@@ -99,6 +99,9 @@ pub fn Driver.poll(edit self, now: Uptime, charge: Charge) -> Step uses Receiver
     measured_at.micros() <= powered_at.micros() + position.stamp_ms * 999
   }
 
+  claim if @session is some(session) { session.powered_at == ((old @session)?.powered_at else now) }
+  claim last Driver.outcome returned ending and ending == result.outcome
+
   // Only `load` sends orbit data, and it's given the latest that the time can be.
   claim never uses Receiver.write except [Orbits.load, Session.ask_for]
   claim before Orbits.load(_, _, time) { last SkyClock.latest(_, now) returned time }
