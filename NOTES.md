@@ -4,6 +4,8 @@
 - **Does the reserve also cover staying on until dawn?** The spec reserves charge for nests, and says that the handheld must last until dawn. Charge for a nest is no use if idling has drained it, so the reserve covers both.
 - **Can a clock be trusted after a power loss?** We assume not, since one that was reset would make expired orbit data look fresh. Saved data is restored only once a satellite has given the time, which costs a few seconds after each power loss.
 - **Who remembers the nests?** We assume that the importing program does. The driver saves only orbit data, so after a power loss the program tells it how many nests are still expected.
+- **May a press spend the reserve?** We assume so, since the spec only holds back refreshes. A press is never refused for lack of charge, so many failed presses under trees can eat into other nests' shares.
+- **Is a poor fix a nest?** We count every fix as one. A program that lets volunteers retake a fix should add one back to `driver.plan.nests`.
 
 ## Rules that must always hold
 1. A nest is never given a position that was measured before its button press.
@@ -11,3 +13,16 @@
 3. Background refreshes stop before they would spend the charge reserved for the requested number of nests.
 4. The receiver is never left on: every press is answered in a bounded time, and the power is off unless a nest or a refresh needs it.
 5. Nothing that the receiver sends, or that the memory holds, can crash or hang the handheld.
+
+## Other rules
+- A press starts warm if four satellites have usable orbit data, and widens to a full search after 6 s.
+- A full search is abandoned once it has run for 15 s, and has had fewer than four useful satellites for the last 5 s. One is useful if it's heard and has orbit data, or is strong enough to download from.
+- A receiver that hasn't reported a running search for 5 s is given up on.
+- A fix is good if its error is at most 3 m, and fair up to 10 m. Beyond that, or with fewer than three positions, it's poor.
+- Averaging stops as soon as the fix is good, or at ten positions. A search that's given up on still returns a fix if it got any position.
+- A fix's error is the larger of what the receiver expects and how far its positions scatter.
+- A position that's measured over 75 s after the press isn't used, since the volunteer may have walked on.
+- Orbit data that claims to last over four more hours isn't loaded.
+- A refresh is due at startup, and 20 minutes before fewer than six satellites would have usable data. None begins if the data will last until dawn, or after dawn.
+- A refresh only begins if its longest run fits above the reserve. If it doesn't, the driver looks again every five minutes, with the receiver off.
+- Refreshes that fall short are retried after 5, 10 and then every 20 minutes. A failed press puts the next off for at least five. If the last try found nothing to download, a press under open sky ends the wait.
