@@ -57,6 +57,13 @@ pub unique type Driver {
   session: Session? = none,  // This is none while the receiver is off.
   mark: Mark? = none,
 }
+  // Every position that a press holds was measured after it, even if the stamps run 0.1% fast.
+  claim if @mark is some(mark) {
+    every position in mark.positions() {
+      @session is some(session)
+        and mark.pressed_at.micros() < session.powered_at.micros() + position.stamp_ms * 999
+    }
+  }
 
 // Starts the driver with whatever orbit data has survived in the memory. Poll next.
 pub fn Driver.new(plan: Plan) -> Driver uses Receiver, OrbitMemory {

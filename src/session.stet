@@ -29,8 +29,12 @@ pub type Session {
   answered_at: Uptime,   // When the receiver last said that it was searching.
   promising_at: Uptime,  // When it last heard enough satellites to get a position.
 }
+  // Nothing that was read before the line was clear is kept.
+  claim @is_line_clear or @inbox.unparsed() == 0
 
 pub fn Session.start(now: Uptime) -> Session {
+  claim result.is_line_clear == (Receiver.read returned 0)
+
   Receiver.set_power(true)
   var session = Session { powered_at: now, asked_at: now, answered_at: now, promising_at: now }
 
@@ -48,6 +52,10 @@ pub fn Session.start(now: Uptime) -> Session {
 // Reads more bytes, and returns how many. Until the line has been empty once they're dropped, since
 // a position that's left from an earlier session would have a stamp that looks new.
 pub fn Session.fill(edit self) -> Size {
+  // Only a read that had room, and found nothing, shows that the line is clear.
+  claim @is_line_clear == (old @is_line_clear or Receiver.read returned 0)
+  claim before Receiver.read(buffer) { old @is_line_clear or buffer.size > 0 }
+
   count = @inbox.fill()
   if count == 0 { @is_line_clear = true }
   if not @is_line_clear { @inbox = Inbox.new() }
@@ -56,6 +64,7 @@ pub fn Session.fill(edit self) -> Size {
 
 pub fn Session.next_report(edit self, now: Uptime) -> Report? {
   claim if result is not none { @unparsed() < (old self).unparsed() }
+  claim if not old @is_line_clear { result is none and not @is_line_clear }
 
   report = try @inbox.next()
   match report {

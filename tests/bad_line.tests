@@ -1,29 +1,9 @@
 // Things on the serial line that the simulator never sends.
 
 import nestfix { Driver, Plan }
-import /hardware { OrbitMemory, Receiver, Slot }
+import /hardware { OrbitMemory, Receiver }
 import /simulated/reports
-
-shared type Board { waiting: List<u8> = [], is_babbling: Bool = false }
-
-Board is Receiver {
-  fn set_power(self, _is_on: Bool) {}
-  fn write(self, _frame: [u8]) {}
-
-  fn read(edit self, edit buffer: [u8]) -> Size {
-    if @is_babbling { @waiting.extend([0xa5, 0x12, 0xa5, 0x10]) }
-
-    count = min(buffer.size, @waiting.size)
-    buffer[..count].copy_from(@waiting[..count])
-    @waiting.remove_range(0, count)
-    count
-  }
-}
-
-Board is OrbitMemory {
-  fn read_page(self, _slot: Slot) -> [u8; 64] { [0; 64] }
-  fn write_page(self, _slot: Slot, _page: [u8; 64]) {}
-}
+import ./board { Board }
 
 with Receiver, OrbitMemory = Board {}
 
@@ -50,6 +30,19 @@ test "positions that are left from the last time that the receiver was on aren't
   var driver = pressed_driver()
   Receiver.waiting = List.filled(64, 0)
   expect driver.poll(5s, 0).outcome == :no_answer
+}
+
+test "leftover positions aren't used, however many there are and however they're read" {
+  // These are within one read, beyond the inbox, and beyond what one poll or two will read.
+  Receiver.waiting = positions(List.filled(each(3, 30, 400, 900), u32(100)))
+  Receiver.bytes_per_read = each(7, 21, 4096)
+  var driver = pressed_driver()
+  for now in [1s, 2s, 3s] { expect driver.poll(now, 0).outcome is none }
+
+  // What arrives after them is used, and is all that's in the fix.
+  Receiver.waiting = reports.position(3000, 500, 600, 100, 8)
+  expect driver.poll(5s, 0).outcome is some(:marked(fix))
+    and (fix.latitude, fix.longitude, fix.positions) == (500, 600, 1)
 }
 
 test "positions are only used if their stamps aren't in the future" {
