@@ -3,6 +3,7 @@
 ## Open questions
 - **Does the reserve also cover staying on until dawn?** The spec reserves charge for nests, and says that the handheld must last until dawn. Charge for a nest is no use if idling has drained it, so the reserve covers both.
 - **Can a clock be trusted after a power loss?** We assume not, since one that was reset would make expired orbit data look fresh. Saved data is restored only once a satellite has given the time, which costs a few seconds after each power loss.
+- **What if the receiver gives a false time?** RECEIVER.md allows none, but when two times disagree we take the later, which can't revive expired data. The first time after startup has nothing to be checked against. If it's too early, expired data can be loaded until a true one comes. If it's hours too late, or two in a row are, saved data looks expired and each press needs a full search, until there's a new driver.
 - **Who remembers the nests?** We assume that the importing program does. The driver saves only orbit data, so after a power loss the program tells it how many nests are still expected.
 - **May a press spend the reserve?** We assume so, since the spec only holds back refreshes. A press is never refused for lack of charge, so many failed presses under trees can eat into other nests' shares.
 - **Is a poor fix a nest?** We count every fix as one. A program that lets volunteers retake a fix should add one back to `driver.plan.nests`.
@@ -23,6 +24,7 @@
 - A fix's error is the larger of what the receiver expects and how far its positions scatter.
 - A position that's measured over 75 s after the press isn't used, since the volunteer may have walked on.
 - Orbit data that claims to last over four more hours isn't loaded.
+- A time from the receiver is ignored if it's behind a trusted one by more than a second and 0.1% of the uptime between them. The first time after startup is trusted, and so is whichever is further behind of any two in a row that weren't ignored. A single time that's ahead only counts until the next true one.
 - A refresh is due at startup, and 20 minutes before fewer than six satellites would have usable data. None begins if the data will last until dawn, or after dawn.
 - A refresh only begins if its longest run fits above the reserve. If it doesn't, the driver looks again every five minutes, with the receiver off.
 - Refreshes that fall short are retried after 5, 10 and then every 20 minutes. A failed press puts the next off for at least five. If the last try found nothing to download, a press under open sky ends the wait.

@@ -17,7 +17,7 @@ import ./src/mark { Mark }
 import ./src/orbits { Orbits }
 import ./src/schedule { Schedule, longest_refresh, satellites_wanted, shortest_rest }
 import ./src/session { Session, bytes_per_poll }
-import ./src/sky_clock { SkyClock }
+import ./src/sky_clock { Reading, SkyClock }
 
 pub type Plan = budget.Plan
 pub type Charge = budget.Charge
@@ -171,7 +171,12 @@ fn Driver.listen(edit self, now: Uptime) {
       match report {
         :status(status) => if status.time is some(time) {
           read_at = session.earliest(status.stamp_ms, now) else continue
-          @clock = SkyClock { time, read_at }
+          reading = Reading { time, read_at }
+          if edit @clock is some(clock) {
+            clock.correct(reading)
+          } else {
+            @clock = SkyClock.new(reading)
+          }
         }
         :position(position) => if edit @mark is some(mark) {
           measured_at = session.earliest(position.stamp_ms, now) else continue

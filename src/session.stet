@@ -96,8 +96,7 @@ pub fn Session.earliest(self, stamp_ms: u32, now: Uptime) -> Uptime? {
     uptime <= now and uptime.micros() <= @powered_at.micros() + stamp_ms * 999
   }
 
-  stamp = Int(stamp_ms) * 1ms
-  uptime = @powered_at + (stamp - sky_clock.max_drift(stamp))
+  uptime = @powered_at + sky_clock.at_least(Int(stamp_ms) * 1ms)
   if uptime <= now { uptime } else { none }
 }
 
