@@ -57,6 +57,8 @@ pub unique type Driver {
   session: Session? = none,  // This is none while the receiver is off.
   mark: Mark? = none,
 }
+  claim if @clock is some(clock) { clock.newest.read_at <= @latest_uptime }
+
   // Every position that a press holds was measured after it, even if the stamps run 0.1% fast.
   claim if @mark is some(mark) {
     every position in mark.positions() {
@@ -100,18 +102,32 @@ pub fn Driver.press(edit self, now: Uptime) fails AlreadyMarking {
 pub fn Driver.poll(edit self, now: Uptime, charge: Charge) -> Step uses Receiver, OrbitMemory {
   require now >= @latest_uptime
 
+  spec powered_at = (old @session)?.powered_at else now
+
   // A position is dated by when the receiver measured it, and never by when it was read.
   claim before Mark.offer(_, position, measured_at) {
-    powered_at = (old @session)?.powered_at else now
     measured_at.micros() <= powered_at.micros() + position.stamp_ms * 999
   }
 
-  claim if @session is some(session) { session.powered_at == ((old @session)?.powered_at else now) }
+  claim if @session is some(session) { session.powered_at == powered_at }
   claim last Driver.outcome returned ending and ending == result.outcome
 
   // Only `load` sends orbit data, and it's given the latest that the time can be.
   claim never uses Receiver.write except [Orbits.load, Session.ask_for]
   claim before Orbits.load(_, _, time) { last SkyClock.latest(_, now) returned time }
+
+  // A true time isn't forgotten, and for 20 hours no false one can use up `load`'s margin.
+  claim every known: Reading {
+    if (old self).keeps_up_with(known) { @keeps_up_with(known) }
+  }
+
+  claim before Orbits.load(_, _, time) {
+    every known: Reading {
+      if (old self).keeps_up_with(known) and known.is_recent(now) {
+        known.is_not_past(time + 2m, now)
+      }
+    }
+  }
 
   // A refresh only goes on if the reserve will still be there at the next poll.
   claim if @is_receiver_on() and not @is_marking() { @plan.survives_a_second(charge, now) }
@@ -159,15 +175,31 @@ pub fn Driver.poll(edit self, now: Uptime, charge: Charge) -> Step uses Receiver
 }
 
 fn Driver.listen(edit self, now: Uptime) {
+  proved require now == @latest_uptime
+
+  spec powered_at = (old @session)?.powered_at else now
+
+  // The clock is given the time in a status, dated by its stamp and never by when it was read.
+  claim before SkyClock.new(reading) { is_from_last_status(reading, powered_at) }
+  claim before SkyClock.correct(_, reading) { is_from_last_status(reading, powered_at) }
+
+  claim every known: Reading {
+    if (old self).keeps_up_with(known) { @keeps_up_with(known) }
+  }
+
   edit session = @session else return
 
   var allowance = bytes_per_poll
   while allowance > 0 {
+    invariant session.powered_at == powered_at
+
     count = session.fill()
     if count == 0 { return }
     allowance -= count
 
     while session.next_report(now) is some(report) {
+      invariant session.powered_at == powered_at
+
       match report {
         :status(status) => if status.time is some(time) {
           read_at = session.earliest(status.stamp_ms, now) else continue
@@ -279,4 +311,14 @@ fn Driver.run(edit self, search: Search, now: Uptime) {
   if @clock is some(clock) { session.load(edit @orbits, clock.latest(now)) }
   session.ask_for(search, now)
   @session = session
+}
+
+spec fn Driver.keeps_up_with(self, reading: Reading) -> Bool {
+  @clock is some(clock) and clock.keeps_up_with(reading)
+}
+
+spec fn is_from_last_status(reading: Reading, powered_at: Uptime) -> Bool {
+  last Session.next_report returned some(:status(status))
+    and status.time == reading.time
+    and reading.read_at.micros() <= powered_at.micros() + status.stamp_ms * 999
 }

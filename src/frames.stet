@@ -27,6 +27,9 @@ pub type SatellitesUsed = Int where satellites_for_position <= it <= satellite_c
 pub type ErrorCm = Int where 1 <= it <= 0xffff
 pub type OrbitFrame = [u8; orbit_size]
 
+// A frame gives a time as a u32 of seconds.
+pub type SkyTime = Moment where 0 <= it.micros() <= 0xffff_ffff * 1_000_000
+
 // A bit for each satellite.
 pub type SatelliteSet = u32
 
@@ -45,7 +48,7 @@ pub table ReportKind | size: Size {
 
 pub data Status {
   stamp_ms: u32,
-  time: Moment?,
+  time: SkyTime?,
   search: Search?,
   held: SatelliteSet,  // The receiver has orbit data for these.
   heard: SatelliteSet,
@@ -113,7 +116,7 @@ fn parse_status(frame: [u8]) -> Status? {
   }
 
   seconds = frame.load_le32(6)
-  time: Moment? = if seconds == 0 { none } else { Moment.from_seconds(seconds) }
+  time: SkyTime? = if seconds == 0 { none } else { Moment.from_seconds(seconds) }
   Status { stamp_ms: frame.load_le32(2), time, search, held: frame.load_le32(11), heard, strong }
 }
 
