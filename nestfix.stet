@@ -179,6 +179,10 @@ fn Driver.listen(edit self, now: Uptime) {
 
   spec powered_at = (old @session)?.powered_at else now
 
+  claim before Mark.offer(_, position, _) {
+    last Session.next_report returned some(:position(reported)) and reported == position
+  }
+
   // The clock is given the time in a status, dated by its stamp and never by when it was read.
   claim before SkyClock.new(reading) { is_from_last_status(reading, powered_at) }
   claim before SkyClock.correct(_, reading) { is_from_last_status(reading, powered_at) }

@@ -84,6 +84,17 @@ pub table report_kind(code: u8) -> ReportKind? {
 
 // Returns none unless the bytes are exactly one undamaged report, with every field in range.
 pub fn parse(frame: [u8]) -> Report? {
+  // Stamps and times come from an undamaged frame of their kind, where RECEIVER.md puts them.
+  claim if result is some(:position(position)) {
+    is_undamaged(frame, 0x11, 21) and frame.le32(2) == position.stamp_ms
+  }
+
+  claim if result is some(:status(status)) {
+    is_undamaged(frame, 0x10, 51)
+      and frame.le32(2) == status.stamp_ms
+      and Int(frame.load_le32(6)) * 1_000_000 == (status.time?.micros() else 0)
+  }
+
   if frame.size < 2 or frame[0] != sync_byte { return none }
   kind = try report_kind(frame[1])
   if frame.size != kind.size { return none }
@@ -139,4 +150,13 @@ fn parse_orbit(bytes: [u8]) -> Orbit? {
   var frame = [u8(0); orbit_size]
   frame.copy_from(bytes)
   Orbit { satellite, expires: Moment.from_seconds(bytes.load_le32(3)), frame }
+}
+
+// This follows RECEIVER.md, and not the parser.
+pub spec fn is_undamaged(frame: [u8], kind: u8, size: Int) -> Bool {
+  frame.size == size
+    and size >= 6
+    and frame[0] == 0xa5
+    and frame[1] == kind
+    and frame.load_le32(size - 4) == crc.crc32_of(0, frame[..size - 4])
 }

@@ -29,6 +29,7 @@ pub fn Inbox.unparsed(self) -> Size { @end - @start }
 // that lost some bytes overlaps the good one after it.
 pub fn Inbox.next(edit self) -> Report? {
   claim if result is not none { @unparsed() < (old self).unparsed() }
+  claim if result is not none { last frames.parse returned parsed and parsed == result }
 
   while @unparsed() >= 2 {
     if @buffer[@start] == frames.sync_byte

@@ -2,7 +2,6 @@
 
 must only panic explicitly
 
-import crc
 import ../hardware { OrbitMemory, Receiver }
 import ./frames { Orbit, Satellite, SatelliteSet, satellite_count }
 
@@ -89,11 +88,6 @@ pub fn Orbits.load(edit self, held: SatelliteSet, time: Moment) -> SatelliteSet 
 }
 
 // These two follow RECEIVER.md, and not the parser.
-spec fn is_undamaged(frame: [u8]) -> Bool {
-  frame.size == 64
-    and frame[0] == 0xa5
-    and frame[1] == 0x12
-    and frame.load_le32(60) == crc.crc32_of(0, frame[..60])
-}
+spec fn is_undamaged(frame: [u8]) -> Bool { frames.is_undamaged(frame, 0x12, 64) }
 
 spec fn expiry_micros(frame: [u8]) -> Int { Int(frame.le32(3) else 0) * 1_000_000 }

@@ -64,6 +64,7 @@ pub fn Session.fill(edit self) -> Size {
 
 pub fn Session.next_report(edit self, now: Uptime) -> Report? {
   claim if result is not none { @unparsed() < (old self).unparsed() }
+  claim last Inbox.next returned parsed and parsed == result
   claim if not old @is_line_clear { result is none and not @is_line_clear }
 
   report = try @inbox.next()
