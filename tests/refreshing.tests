@@ -97,3 +97,64 @@ test "a refresh stops at once if the reserve grows, and a press still works" {
   expect rig.handheld.powered_time == 10.25s
   expect rig.mark().0 is :marked(_) and rig.driver.plan.nests == 999
 }
+
+test "a refresh that the battery couldn't spare is looked at again every five minutes" {
+  var rig = Rig.new(dawn: 12h, nests: 1000)
+  for look in 1..=3 {
+    rig.wait(1m)
+    expect rig.next_poll == look * 5m and rig.handheld.powered_time == 0s
+    rig.wait(4m)
+  }
+
+  rig.driver.plan.nests = 20
+  rig.wait(6m)
+  expect rig.handheld.powered_time == 36s
+}
+
+// Waits for the next refresh to end, and returns how long the driver will then sleep.
+fn rest_after_refresh(edit rig: Rig) -> Duration {
+  while not rig.handheld.is_powered() { poll_when_due(edit rig) }
+  while rig.handheld.is_powered() { poll_when_due(edit rig) }
+  (rig.next_poll else panic("no refresh is planned")) - rig.handheld.uptime()
+}
+
+fn poll_when_due(edit rig: Rig) {
+  rig.handheld.sleep_until(rig.next_poll else panic("no refresh is planned"))
+  expect rig.poll() is none
+}
+
+test "after a refresh that worked, retries start again from five minutes" {
+  var rig = Rig.new(dawn: 12h)
+  for _ in 0..2 {
+    rig.handheld.cover = :forest
+    for rest in [5m, 10m, 20m] { expect rest_after_refresh(edit rig) == rest }
+    rig.handheld.cover = :open
+    expect rest_after_refresh(edit rig) > 1h
+  }
+}
+
+test "a refresh gives up on a receiver that ignores its commands, or is silent" {
+  var rig = Rig.new(dawn: 12h)
+  if each(false, true) {
+    rig.handheld.command_loss_rate = 1.0
+  } else {
+    rig.handheld.byte_error_rate = 1.0
+  }
+
+  expect rest_after_refresh(edit rig) == 5m and rig.handheld.powered_time == 5s
+}
+
+test "a refresh gives up five seconds after the receiver falls silent" {
+  var rig = Rig.new(dawn: 12h)
+  rig.wait(20s)
+  rig.handheld.byte_error_rate = 1.0
+  expect rest_after_refresh(edit rig) == 5m and rig.handheld.powered_time == 25s
+}
+
+test "a press that joins a hopeless refresh gets five seconds of its own" {
+  var rig = Rig.new(dawn: 12h)
+  rig.handheld.cover = :forest
+  rig.wait(14s)
+  expect rig.mark() == (:no_sky, 5s)
+  expect not rig.handheld.is_powered()
+}
