@@ -69,12 +69,22 @@ pub unique type Driver {
 
 // Starts the driver with whatever orbit data has survived in the memory. Poll next.
 pub fn Driver.new(plan: Plan) -> Driver uses Receiver, OrbitMemory {
+  claim last Receiver.set_power(is_on) returned _ and not is_on
+  claim not result.is_receiver_on() and not result.is_marking() and result.plan == plan
+  claim never uses Receiver.write
+  claim terminates
+
   Receiver.set_power(false)  // A reset of the processor alone may have left it on.
   Driver { plan, orbits: Orbits.restore() }
 }
 
 // Turns the receiver off, and drops any press that hasn't been answered.
-pub fn Driver.stop(take self) uses Receiver { Receiver.set_power(false) }
+pub fn Driver.stop(take self) uses Receiver {
+  claim last Receiver.set_power(is_on) returned _ and not is_on
+  claim never uses Receiver.write
+
+  Receiver.set_power(false)
+}
 
 pub fn Driver.is_marking(self) -> Bool { @mark is not none }
 
@@ -84,7 +94,7 @@ pub fn Driver.is_receiver_on(self) -> Bool { @session is not none }
 pub fn Driver.orbit_expiry(self, satellite: Satellite) -> Moment? { @orbits.expiry(satellite) }
 
 // Begins marking a nest. Poll next, and one of the polls that follow will return the outcome.
-pub fn Driver.press(edit self, now: Uptime) fails AlreadyMarking {
+pub fn Driver.press(edit self, now: Uptime) fails AlreadyMarking uses nothing {
   require now >= @latest_uptime
 
   claim fails == (old @mark is not none)

@@ -24,6 +24,13 @@ Board is OrbitMemory {
   fn write_page(edit self, slot: Slot, page: [u8; 64]) { @pages[slot] = page }
 }
 
+fn start(edit board: Board, plan: Plan) -> Driver {
+  claim never allocates
+  claim never panics
+
+  with Receiver, OrbitMemory = edit board { Driver.new(plan) }
+}
+
 // Presses the button whenever it's free, and returns true if a nest was marked.
 fn press_and_poll(edit driver: Driver, edit board: Board, now: Uptime) -> Bool {
   require now >= driver.latest_uptime
@@ -46,7 +53,7 @@ fn reports_at(now: Uptime, stamp_ms: u32) -> List<u8> {
 fn main() {
   var board = Board { waiting: [], taken: 0, pages: [[0; 64]; 32] }
   plan = Plan { nests: 0, dawn: 0s, idle_microamps: 400 }
-  var driver = with Receiver, OrbitMemory = edit board { Driver.new(plan) }
+  var driver = start(edit board, plan)
 
   polls = 12h / 250ms
   var nests = 0, powered_at = 0s

@@ -28,6 +28,9 @@ pub fn Plan.reserve(self, now: Uptime) -> i128 {
 pub fn Plan.can_spare(self, duration: Duration, charge: Charge, now: Uptime) -> Bool {
   claim if result and duration >= 1s { @survives_a_second(charge, now) }
 
+  // It only refuses a second that's short of the reserve, or within a second's idling of it.
+  claim if duration == 1s and @survives_a_second(charge - @idle_microamps, now) { result }
+
   charge - @cost_of(duration) >= @reserve(now)
 }
 
