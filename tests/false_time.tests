@@ -84,6 +84,22 @@ test "if the first time is too early, two true ones correct it for good" {
   expect mark_nest(edit driver, 5h, [-5h, 0s, 0s, -5h]) == [6, 7, 8, 9]
 }
 
+// The errors are in seconds, so they're up to nine hours either way.
+data Visit { after_minutes: u8, errors: [i16; 3] }
+
+type Visits = List<Visit> where it.size <= 6
+
+test "after one true time, no false ones get expired data loaded" (visits: Visits) {
+  var driver = new_driver(), now = 1s
+  _ = mark_nest(edit driver, 0s, [0s])
+  for visit in visits {
+    pressed_at = now + Int(visit.after_minutes) * 1m
+    loaded = mark_nest(edit driver, pressed_at, visit.errors.map(error => Int(error) * 1s))
+    now = pressed_at + 3s
+    expect loaded.all(satellite => Int(satellite) * 1h > now)
+  }
+}
+
 test "a status that waited in the buffer is dated by its stamp" {
   // Satellite 1 has 170 s left at the stamp, and only 110 s when the status is read.
   var driver = new_driver()

@@ -34,6 +34,17 @@ test "in the forest, a warm start widens to a full search and is then abandoned"
   expect not rig.handheld.is_powered()
 }
 
+test "four satellites are enough for a full search and then a warm start, and three aren't" {
+  var rig = Rig.new()
+  rig.handheld.cover = :only(0xe000_0000)
+  expect rig.mark() == (:no_sky, 15s)
+
+  rig.handheld.cover = :only(0xf000_0000)
+  (outcome, took) = rig.mark()
+  expect outcome is :marked(_) and took == 46s
+  expect rig.mark().1 == 12s
+}
+
 test "a fix that's cut short is returned as poor" {
   var rig = Rig.warmed_up()
   rig.driver.press(rig.handheld.uptime())

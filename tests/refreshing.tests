@@ -158,3 +158,52 @@ test "a press that joins a hopeless refresh gets five seconds of its own" {
   expect rig.mark() == (:no_sky, 5s)
   expect not rig.handheld.is_powered()
 }
+
+test "a failed press puts a refresh off until a press hears four strong signals" {
+  var rig = Rig.warmed_up()
+  rig.wait(100m)
+  rig.driver.plan.dawn = 12h
+  rig.handheld.cover = :forest
+  expect rig.mark().0 == :no_sky
+  wakeup = rig.next_poll
+
+  rig.handheld.cover = :palms
+  expect rig.mark().0 is :marked(_) and not rig.handheld.is_powered() and rig.next_poll == wakeup
+
+  rig.handheld.cover = :only(0xf000_0000)  // These have saved data, so nothing is downloaded.
+  expect rig.mark().1 == 12s and rig.handheld.is_powered()
+}
+
+test "a refresh whose signals keep fading ends after a minute" {
+  var rig = Rig.new(dawn: 12h)
+  for _ in 0..4 {
+    for mask in [u32(0x5555_5555), 0xaaaa_aaaa] {
+      rig.handheld.cover = :only(mask)
+      rig.wait(1s)
+      rig.handheld.cover = :open
+      rig.wait(9s)
+    }
+  }
+
+  expect rig.handheld.powered_time == 60s and rig.next_poll == 60s + 5m
+}
+
+test "a refresh is only planned if the data would run low before dawn" {
+  var rig = Rig.new(dawn: 12h)
+  rig.wait(1m)
+  due = rig.next_poll else panic("no refresh is planned")
+
+  rig.driver.plan.dawn = due + 20m - 1s
+  expect rig.poll() is none and rig.next_poll is none
+  rig.driver.plan.dawn = due + 20m + 1s
+  expect rig.poll() is none and rig.next_poll is not none
+}
+
+test "a refresh isn't begun or retried at dawn, or after it" {
+  var rig = Rig.new(dawn: 15s + 5m)
+  rig.handheld.cover = :forest
+  for pause in [15s, 5m, 1h] {
+    rig.wait(pause)
+    expect rig.poll() is none and rig.next_poll is none and not rig.handheld.is_powered()
+  }
+}
