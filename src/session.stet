@@ -55,6 +55,7 @@ pub fn Session.fill(edit self) -> Size {
   // Only a read that had room, and found nothing, shows that the line is clear.
   claim @is_line_clear == (old @is_line_clear or Receiver.read returned 0)
   claim before Receiver.read(buffer) { old @is_line_clear or buffer.size > 0 }
+  claim if not old @is_line_clear { @unparsed() == 0 }
 
   count = @inbox.fill()
   if count == 0 { @is_line_clear = true }
