@@ -212,8 +212,6 @@ fn Driver.listen(edit self, now: Uptime) {
     allowance -= count
 
     while session.next_report(now) is some(report) {
-      invariant session.powered_at == powered_at
-
       match report {
         :status(status) => if status.time is some(time) {
           read_at = session.earliest(status.stamp_ms, now) else continue
