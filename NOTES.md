@@ -24,7 +24,7 @@
 - A fix's error is the larger of what the receiver expects and how far its positions scatter.
 - A position that's measured over 75 s after the press isn't used, since the volunteer may have walked on.
 - Orbit data that claims to last over four more hours isn't loaded.
-- A time from the receiver is ignored if it's behind a trusted one by more than a second and 0.1% of the uptime between them. The first time after startup is trusted, and so is whichever is further behind of any two in a row that weren't ignored. A single time that's ahead only counts until the next true one.
+- A time from the receiver is ignored if it's behind a trusted one by more than a second and 0.1% of the uptime between them. The first time after startup is trusted, and so is whichever is further behind of any two in a row that weren't ignored. After the first, a single time that's ahead only counts until the next true one.
 - A refresh is due at startup, and 20 minutes before fewer than six satellites would have usable data. None begins if the data will last until dawn, or after dawn.
 - A refresh only begins if its longest run fits above the reserve. If it doesn't, the driver looks again every five minutes, with the receiver off.
 - Refreshes that fall short are retried after 5, 10 and then every 20 minutes. A failed press puts the next off for at least five. If the last try found nothing to download, a press under open sky ends the wait.
