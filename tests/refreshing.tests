@@ -159,6 +159,14 @@ test "a press that joins a hopeless refresh gets five seconds of its own" {
   expect not rig.handheld.is_powered()
 }
 
+test "a press that's just out of the forest gets a fix, though the refresh found nothing there" {
+  var rig = Rig.new(dawn: 12h)
+  rig.handheld.cover = :forest
+  rig.wait(12s)
+  rig.handheld.cover = :open
+  expect rig.mark().0 is :marked(fix) and fix.quality == :good
+}
+
 test "a failed press puts a refresh off until a press hears four strong signals" {
   var rig = Rig.warmed_up()
   rig.wait(100m)
