@@ -158,6 +158,12 @@ pub fn Driver.poll(edit self, now: Uptime, charge: Charge) -> Step uses Receiver
     @schedule.started_at == started_at and now - started_at < 60s
   }
 
+  // Nobody is told that there's no sky before the receiver has had the 12 s that it may need to
+  // find the satellites where they pressed, and to read the time.
+  claim if result.outcome is some(:no_sky) {
+    old @mark is some(mark) and now - mark.pressed_at >= 12s
+  }
+
   // The real switch follows `is_receiver_on`.
   claim if @is_receiver_on() == (old self).is_receiver_on() {
     Receiver.set_power never called
