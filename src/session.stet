@@ -122,9 +122,10 @@ fn Session.has_swept(self, now: Uptime) -> Bool {
   @search == :full_search and now - @asked_at >= sweep_time
 }
 
-// True if a full search hears too few satellites for more waiting to bring a position.
-pub fn Session.is_hopeless(self, wanted_since: Uptime, now: Uptime) -> Bool {
-  @has_swept(now) and now - max(@promising_at, wanted_since) >= patience
+// True if a full search hears too few satellites for more waiting to bring a position. A sweep from
+// before the press doesn't count, since the handheld may have been somewhere else.
+pub fn Session.is_hopeless(self, pressed_at: Uptime, now: Uptime) -> Bool {
+  @has_swept(now) and now - pressed_at >= sweep_time and now - @promising_at >= patience
 }
 
 pub fn Session.has_downloaded_any(self) -> Bool { @downloaded != 0 }

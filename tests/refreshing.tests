@@ -151,11 +151,11 @@ test "a refresh gives up five seconds after the receiver falls silent" {
   expect rest_after_refresh(edit rig) == 5m and rig.handheld.powered_time == 25s
 }
 
-test "a press that joins a hopeless refresh gets five seconds of its own" {
+test "a press that joins a hopeless refresh gets a whole sweep of its own" {
   var rig = Rig.new(dawn: 12h)
   rig.handheld.cover = :forest
   rig.wait(14s)
-  expect rig.mark() == (:no_sky, 5s)
+  expect rig.mark() == (:no_sky, 15s)
   expect not rig.handheld.is_powered()
 }
 
