@@ -99,6 +99,20 @@ test "after a power loss, saved data is restored as soon as the time is known" {
   expect outcome is :marked(_) and took == 11s
 }
 
+test "under palms after a power loss, three lost reports don't cost the nest" {
+  var rig = Rig.warmed_up()
+  rig.lose_power(1m)
+  rig.handheld.cover = :palms
+  rig.driver.press(0s)
+  rig.wait(11s)
+
+  // The first of these would have given the time, and let the saved data be loaded.
+  rig.handheld.byte_error_rate = 1.0
+  rig.wait(3s)
+  rig.handheld.byte_error_rate = 0.0
+  expect rig.answer() is :marked(fix) and fix.quality == :fair
+}
+
 test "data that expired or decayed while the power was off is downloaded again" {
   var rig = Rig.warmed_up()
   is_decayed = each(false, true)
