@@ -29,3 +29,21 @@ test "a press under open sky gets a good fix, wherever the handheld was until th
   expect outcome is :marked(fix) and fix.quality == :good and is_at(fix, rig.handheld.place)
   expect took <= 45s
 }
+
+test "with saved data, dropouts of up to three seconds don't spoil a fix" (drops: [Bool; 20]) {
+  var rig = rig_after(each(Past.fresh_data, :power_loss))
+  rig.handheld.cover = each(Cover.open, :palms)
+  rig.wait(each(0s, 9s))  // After a power loss, a later press joins the refresh.
+
+  rig.driver.press(rig.handheld.uptime())
+  var outcome = rig.poll(), second = 0, dropped = 0
+  while outcome is none {
+    dropped = if dropped < 3 and drops.get(second) == true { dropped + 1 } else { 0 }
+    rig.handheld.byte_error_rate = if dropped > 0 { 1.0 } else { 0.0 }
+    rig.handheld.sleep_until(rig.handheld.uptime() + 1s)
+    outcome = rig.poll()
+    second += 1
+  }
+
+  expect outcome is some(:marked(fix)) and fix.quality != :poor
+}
