@@ -17,7 +17,7 @@
 
 ## Other rules
 - A press starts warm if four satellites have usable orbit data, and widens to a full search after 6 s.
-- A full search is abandoned once it has run for 15 s since the press, and has had fewer than four useful satellites for the last 5 s. One is useful if it's heard and has orbit data, or is strong enough to download from.
+- A full search is abandoned once it has run for 15 s since the press, and has had fewer than four useful satellites for the last 5 s. One is useful if it's strong enough to download from, or if it's heard and has orbit data in the receiver or the memory. Saved data counts until the time shows that it can't be loaded.
 - A receiver that hasn't reported a running search for 5 s is given up on.
 - A fix is good if its error is at most 3 m, and fair up to 10 m. Beyond that, or with fewer than three positions, it's poor.
 - Averaging stops as soon as the fix is good, or at ten positions. A search that's given up on still returns a fix if it got any position.

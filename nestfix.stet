@@ -209,6 +209,7 @@ fn Driver.listen(edit self, now: Uptime) {
 
   edit session = @session else return
 
+  saved = @orbits.maybe_loadable(@clock?.latest(now))
   var allowance = bytes_per_poll
   while allowance > 0 {
     invariant session.powered_at == powered_at
@@ -217,7 +218,7 @@ fn Driver.listen(edit self, now: Uptime) {
     if count == 0 { return }
     allowance -= count
 
-    while session.next_report(now) is some(report) {
+    while session.next_report(saved, now) is some(report) {
       match report {
         :status(status) => if status.time is some(time) {
           read_at = session.earliest(status.stamp_ms, now) else continue

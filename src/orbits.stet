@@ -53,6 +53,17 @@ fn Orbits.life_left(self, satellite: Satellite, time: Moment) -> Duration {
   if load_margin < expires - time <= longest_life { expires - time - load_margin } else { 0s }
 }
 
+// The satellites whose data may be good to load. Until the time is known, any that's saved may be.
+pub fn Orbits.maybe_loadable(self, time: Moment?) -> SatelliteSet {
+  var found: SatelliteSet = 0
+  for satellite in 0..satellite_count {
+    if time is some(known) and @life_left(satellite, known) == 0s { continue }
+    if @expiries[satellite] is not none { found |= frames.only(satellite) }
+  }
+
+  found
+}
+
 // How much longer there will be data to load for at least `count` satellites.
 pub fn Orbits.lasts_for(self, count: Int, time: Moment) -> Duration {
   var lives = [0s; satellite_count]

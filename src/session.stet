@@ -63,14 +63,15 @@ pub fn Session.fill(edit self) -> Size {
   count
 }
 
-pub fn Session.next_report(edit self, now: Uptime) -> Report? {
+// `saved` has the satellites whose data is in the memory, and may still be loaded.
+pub fn Session.next_report(edit self, saved: SatelliteSet, now: Uptime) -> Report? {
   claim if result is not none { @unparsed() < (old self).unparsed() }
   claim last Inbox.next returned parsed and parsed == result
   claim if not old @is_line_clear { result is none and not @is_line_clear }
 
   report = try @inbox.next()
   match report {
-    :status(status) => @note(status, now)
+    :status(status) => @note(status, saved, now)
     :orbit(orbit) => @downloaded |= frames.only(orbit.satellite)
     :position(_) => {}
   }
@@ -81,13 +82,13 @@ pub fn Session.next_report(edit self, now: Uptime) -> Report? {
 pub fn Session.unparsed(self) -> Size { @inbox.unparsed() }
 
 // The receiver's word replaces our own record, so a command that was lost gets sent again.
-fn Session.note(edit self, status: Status, now: Uptime) {
+fn Session.note(edit self, status: Status, saved: SatelliteSet, now: Uptime) {
   @search = status.search
   @held = status.held
   @strong = status.strong
   if status.search is not none { @answered_at = now }
 
-  useful = (status.heard & status.held) | status.strong
+  useful = (status.heard & (status.held | saved)) | status.strong
   if useful.count_ones() >= satellites_for_position { @promising_at = now }
 }
 

@@ -27,6 +27,14 @@ test "with no orbit data, a search under trees is abandoned after one sweep" {
   expect not rig.handheld.is_powered()
 }
 
+test "under palms, last night's data only holds a search until the time is known" {
+  var rig = Rig.warmed_up()
+  rig.lose_power(24h)
+  rig.handheld.cover = :palms
+  expect rig.mark() == (:no_sky, 12s + 5s)
+  expect rig.mark() == (:no_sky, 15s)
+}
+
 test "in the forest, a warm start widens to a full search and is then abandoned" {
   var rig = Rig.warmed_up()
   rig.handheld.cover = :forest
