@@ -1,5 +1,6 @@
 // A simulated handheld, which provides both of the driver's ports, for demos and tests. It panics
-// if it's sent expired or damaged orbit data, or anything at all while the receiver is off.
+// if it's sent expired or damaged orbit data, or anything at all while the receiver is off, and if
+// the receiver uses data that has expired since it was sent.
 
 pub module
 

@@ -69,8 +69,12 @@ pub fn Chip.tick(edit self, place: Place, cover: Cover, edit rng: random.Rng) ->
   for satellite in 0..32 {
     edit channel = @channels[satellite]
     signal = sky.signal(satellite, time, cover)
-    channel.listen(signal, @search, time)
-    if channel.expires is not none and channel.tracked > 1 { used += 1 }
+    channel.listen(signal, @search)
+    if channel.expires is some(expires) and channel.tracked > 1 {
+      if expires <= time { panic("the receiver used orbit data that has expired") }
+      used += 1
+    }
+
     if channel.strong >= 30 and not channel.is_downloaded {
       expires = sky.expiry(satellite, time)
       channel.is_downloaded = true
@@ -90,9 +94,7 @@ pub fn Chip.tick(edit self, place: Place, cover: Cover, edit rng: random.Rng) ->
   output + reports.status(u32(@seconds * 1000), reported_time, @search, held, signals)
 }
 
-fn Channel.listen(edit self, signal: u8, search: u8, time: Moment) {
-  if @expires is some(expires) and expires <= time { @expires = none }
-
+fn Channel.listen(edit self, signal: u8, search: u8) {
   is_sought = search == 2 or (search == 1 and @expires is not none)
   @sought = if signal > 0 and is_sought { @sought + 1 } else { 0 }
 
