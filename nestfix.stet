@@ -71,6 +71,7 @@ pub unique type Driver {
 pub fn Driver.new(plan: Plan) -> Driver uses Receiver, OrbitMemory {
   claim last Receiver.set_power(is_on) returned _ and not is_on
   claim not result.is_receiver_on() and not result.is_marking() and result.plan == plan
+  claim result.is_on_schedule()
   claim never uses Receiver.write
   claim terminates
 
@@ -101,6 +102,8 @@ pub fn Driver.press(edit self, now: Uptime) fails AlreadyMarking uses nothing {
   claim if succeeds {
     @mark is some(mark) and mark.pressed_at == now and mark.positions().is_empty()
   }
+
+  claim if (old self).is_on_schedule() and (old self).is_prompt(now) { @is_on_schedule() }
 
   if @mark is not none { fail AlreadyMarking {} }
   @latest_uptime = now
@@ -156,6 +159,11 @@ pub fn Driver.poll(edit self, now: Uptime, charge: Charge) -> Step uses Receiver
   claim if @is_receiver_on() and not @is_marking() {
     started_at = old @schedule.started_at else now
     @schedule.started_at == started_at and now - started_at < 60s
+  }
+
+  // While calls are prompt, the receiver is never on for as long as the data that it's given lasts.
+  claim if (old self).is_on_schedule() and (old self).is_prompt(now) {
+    @is_on_schedule() and now - powered_at < 4m
   }
 
   // Nobody is told that there's no sky before the receiver has had the 12 s that it may need to
@@ -334,6 +342,25 @@ fn Driver.run(edit self, search: Search, now: Uptime) {
 
 spec fn Driver.keeps_up_with(self, reading: Reading) -> Bool {
   @clock is some(clock) and clock.keeps_up_with(reading)
+}
+
+// True unless the receiver has been on for over a second since the last call.
+spec fn Driver.is_prompt(self, now: Uptime) -> Bool {
+  now <= sky_clock.century and (@session is none or now <= @latest_uptime + 1s)
+}
+
+// At most, the receiver stays on for a press, then a refresh, and then a press that joins it.
+spec fn Driver.is_on_schedule(self) -> Bool {
+  session = @session
+    else return @schedule.started_at is none and (@mark?.pressed_at else 0s) <= @latest_uptime
+
+  match (@schedule.started_at, @mark?.pressed_at) {
+    (none, some(press)) => press <= session.powered_at and @latest_uptime < press + 75s
+    (some(refresh), none) => refresh < session.powered_at + 76s and @latest_uptime < refresh + 60s
+    (some(refresh), some(press)) =>
+      refresh < session.powered_at + 76s and press < refresh + 61s and @latest_uptime < press + 75s
+    (none, none) => false
+  }
 }
 
 spec fn is_from_last_status(reading: Reading, powered_at: Uptime) -> Bool {

@@ -80,9 +80,10 @@ pub fn Orbits.lasts_for(self, count: Int, time: Moment) -> Duration {
 // Loads the data that's good at `time` and that the receiver doesn't hold, and returns what it then
 // holds. Each frame is checked as it's sent, since it may have decayed since it was last read.
 pub fn Orbits.load(edit self, held: SatelliteSet, time: Moment) -> SatelliteSet {
-  // Expired or damaged orbit data is never loaded.
+  // Expired or damaged orbit data is never loaded, nor any that could expire while the receiver
+  // holds it. `Driver.poll` claims that it's never on for four minutes.
   claim before Receiver.write(frame) {
-    is_undamaged(frame) and expiry_micros(frame) > time.micros() + 120_000_000
+    is_undamaged(frame) and expiry_micros(frame) > time.micros() + 240_000_000
   }
 
   var loaded = held

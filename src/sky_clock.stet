@@ -66,7 +66,7 @@ pub fn SkyClock.latest(self, now: Uptime) -> Moment {
 }
 
 // Arithmetic on times is clamped after thousands of years, so claims stop well short of that.
-const century = 24h * 36_525
+pub const century = 24h * 36_525
 
 // True if the clock will never fall behind this reading by more than drift can explain.
 pub spec fn SkyClock.keeps_up_with(self, reading: Reading) -> Bool {

@@ -45,3 +45,11 @@ test "a slow press at the end of a slow refresh isn't given positions from expir
   expect rig.handheld.is_powered()
   expect slow_press(edit rig) == :timed_out
 }
+
+test "however long the data lasts, it isn't used once it has expired, and is used if it won't" {
+  life = each(0..30) * 10s
+  var rig = rig_whose_data_lasts(life)
+  flicker(edit rig, each(0s, 30s, 59s))
+  outcome = slow_press(edit rig)
+  if life >= 250s { expect outcome is :marked(_) }
+}
