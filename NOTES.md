@@ -10,7 +10,7 @@
 
 ## Rules that must always hold
 1. A nest is never given a position that was measured before its button press.
-2. Expired or damaged orbit data is never loaded into the receiver.
+2. Expired or damaged orbit data is never loaded into the receiver, and what's loaded lasts until the receiver is turned off.
 3. Background refreshes stop before they would spend the charge reserved for the requested number of nests.
 4. The receiver is never left on: every press is answered in a bounded time, and the power is off unless a nest or a refresh needs it.
 5. Nothing that the receiver sends, or that the memory holds, can crash or hang the handheld.
@@ -23,8 +23,8 @@
 - Averaging stops as soon as the fix is good, or at ten positions. A search that's given up on still returns a fix if it got any position.
 - A fix's error is the larger of what the receiver expects and how far its positions scatter.
 - A position that's measured over 75 s after the press isn't used, since the volunteer may have walked on.
-- Orbit data that claims to last over four more hours isn't loaded.
+- Orbit data is only usable while it has over four minutes left, and no more than four hours.
 - A time from the receiver is ignored if it's behind a trusted one by more than a second and 0.1% of the uptime between them. The first time after startup is trusted, and so is whichever is further behind of any two in a row that weren't ignored. After the first, a single time that's ahead only counts until the next true one.
-- A refresh is due at startup, and 20 minutes before fewer than six satellites would have usable data. None begins if the data will last until dawn, or after dawn.
+- A refresh is due at startup, and 18 minutes before fewer than six satellites would have usable data. None begins if the data will last until dawn, or after dawn.
 - A refresh only begins if its longest run fits above the reserve. If it doesn't, the driver looks again every five minutes, with the receiver off.
 - Refreshes that fall short are retried after 5, 10 and then every 20 minutes. A failed press puts the next off for at least five. If the last try found nothing to download, a press under open sky ends the wait.

@@ -129,7 +129,7 @@ pub fn Driver.poll(edit self, now: Uptime, charge: Charge) -> Step uses Receiver
   claim never uses Receiver.write except [Orbits.load, Session.ask_for]
   claim before Orbits.load(_, _, time) { last SkyClock.latest(_, now) returned time }
 
-  // A true time isn't forgotten, and for 20 hours no false one can use up `load`'s margin.
+  // A true time isn't forgotten, and for 20 hours no false one can set the estimate back 2 min.
   claim every known: Reading {
     if (old self).keeps_up_with(known) { @keeps_up_with(known) }
   }

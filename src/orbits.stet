@@ -5,8 +5,9 @@ must only panic explicitly
 import ../hardware { OrbitMemory, Receiver }
 import ./frames { Orbit, Satellite, SatelliteSet, satellite_count }
 
-// Data is only loaded if it will outlast the longest search.
-const load_margin = 2m
+// The receiver keeps its data until it's turned off, so that has to outlast a press, a refresh that
+// follows it and a press that joins the refresh. Those take up to 213 s.
+const load_margin = 4m
 
 // No real data lasts longer. If some seems to, either it or our time is wrong.
 const longest_life = 4h

@@ -43,7 +43,7 @@ test "what was saved is restored, and loaded byte for byte" {
 }
 
 test "data isn't loaded if it has expired, is about to, or lasts too long to be real" {
-  var orbits = saved([-1s, 0s, 120s, 121s, 4h, 4h + 1s, 24h * 365 * 70])
+  var orbits = saved([-1s, 0s, 240s, 241s, 4h, 4h + 1s, 24h * 365 * 70])
   expect orbits.load(0, dusk) == 0b001_1000
   expect Receiver.write.calls.size == 2
 }
@@ -80,6 +80,6 @@ test "the same data is only written once" {
 }
 
 test "the data lasts until too few satellites have any" {
-  orbits = saved([32m, 3h, -1h, 62m, 62m, 100h])
-  expect [1, 2, 3, 4, 5].map(count => orbits.lasts_for(count, dusk)) == [178m, 1h, 1h, 30m, 0s]
+  orbits = saved([34m, 3h, -1h, 64m, 64m, 100h])
+  expect [1, 2, 3, 4, 5].map(count => orbits.lasts_for(count, dusk)) == [176m, 1h, 1h, 30m, 0s]
 }

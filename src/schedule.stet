@@ -10,7 +10,7 @@ pub const satellites_wanted = 6
 pub const longest_refresh = 60s
 
 // A refresh is due this long before the data runs low, which leaves time for two retries.
-const lead = 20m
+const lead = 18m
 
 pub const shortest_rest = 5m
 const longest_rest = 20m

@@ -101,11 +101,11 @@ test "after one true time, no false ones get expired data loaded" (visits: Visit
 }
 
 test "a status that waited in the buffer is dated by its stamp" {
-  // Satellite 1 has 170 s left at the stamp, and only 110 s when the status is read.
+  // Satellite 1 has 290 s left at the stamp, and only 230 s when the status is read.
   var driver = new_driver()
-  expect loaded_by_press(edit driver, 57m).is_empty()
-  Receiver.waiting = status(10s, 57m + 10s)
-  expect loaded_by_poll(edit driver, 57m + 70s) == [2, 3, 4]
+  expect loaded_by_press(edit driver, 55m).is_empty()
+  Receiver.waiting = status(10s, 55m + 10s)
+  expect loaded_by_poll(edit driver, 55m + 70s) == [2, 3, 4]
 }
 
 test "a status whose stamp is in the future doesn't give the time" {

@@ -201,9 +201,9 @@ test "a refresh is only planned if the data would run low before dawn" {
   rig.wait(1m)
   due = rig.next_poll else panic("no refresh is planned")
 
-  rig.driver.plan.dawn = due + 20m - 1s
+  rig.driver.plan.dawn = due + 18m - 1s
   expect rig.poll() is none and rig.next_poll is none
-  rig.driver.plan.dawn = due + 20m + 1s
+  rig.driver.plan.dawn = due + 18m + 1s
   expect rig.poll() is none and rig.next_poll is not none
 }
 
