@@ -3,9 +3,10 @@
 ## Open questions
 - **Does the reserve also cover staying on until dawn?** The spec reserves charge for nests, and says that the handheld must last until dawn. Charge for a nest is no use if idling has drained it, so the reserve covers both.
 - **Can a clock be trusted after a power loss?** We assume not, since one that was reset would make expired orbit data look fresh. Saved data is restored only once a satellite has given the time, which costs a few seconds after each power loss.
-- **What if the receiver gives a false time?** RECEIVER.md allows none, but when two times disagree we take the later, which can't revive expired data. The first time after startup has nothing to be checked against. If it's too early, expired data can be loaded until a true one comes. If it's hours too late, or two in a row are, saved data looks expired and each press needs a full search, until there's a new driver.
+- **What if the receiver gives a false time?** RECEIVER.md allows none, but when two times disagree we take the later, which can't revive expired data. The first time after startup has nothing to be checked against. If it's too early, expired data can be loaded until two true ones come in a row, and the receiver keeps that data until it's turned off. If it's hours too late, or two in a row are, saved data looks expired and each press needs a full search, until there's a new driver.
 - **Who remembers the nests?** We assume that the importing program does. The driver saves only orbit data, so after a power loss the program tells it how many nests are still expected.
-- **May a press spend the reserve?** We assume so, since the spec only holds back refreshes. A press is never refused for lack of charge, so many failed presses under trees can eat into other nests' shares.
+- **May a press spend the reserve?** We assume so, since the spec only holds back refreshes. A press is never refused for lack of charge, so failed presses eat into other nests' shares: in the forest, 26 of them use up the charge for five nests. The alternative is to refuse a press, or cut it short, once only the other nests' charge is left.
+- **Should a refresh stop waiting for a download that the line has lost?** The receiver sends each one only once, but the driver can't tell a lost one from a slow one, so the refresh runs for 60 s and not 36 s. With one byte in 500 damaged, a night's refreshes take about 515 s, against 295 s on a clean line. The alternative is to time each satellite's signal, and stop once every download is overdue.
 - **Is a poor fix a nest?** We count every fix as one. A program that lets volunteers retake a fix should add one back to `driver.plan.nests`.
 
 ## Rules that must always hold
