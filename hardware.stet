@@ -27,3 +27,14 @@ pub port OrbitMemory {
   read_page(slot: Slot) -> [u8; 64]
   write_page(slot: Slot, page: [u8; 64])
 }
+
+pub const nest_page_count = 256
+
+pub type NestPage = Int where 0 <= it < nest_page_count
+
+// 16 KiB more, for the log of nests, which may go wrong in the same ways. A write mustn't disturb
+// other pages, and the driver reads each page back as soon as it has written it.
+pub port NestMemory {
+  read_nest_page(page: NestPage) -> [u8; 64]
+  write_nest_page(page: NestPage, bytes: [u8; 64])
+}

@@ -1,11 +1,11 @@
-// A simulated handheld, which provides both of the driver's ports, for demos and tests. It panics
+// A simulated handheld, which provides all of the driver's ports, for demos and tests. It panics
 // if it's sent expired or damaged orbit data, or anything at all while the receiver is off, and if
 // the receiver uses data that has expired since it was sent.
 
 pub module
 
 import random
-import ./hardware { OrbitMemory, Receiver, Slot, Uptime }
+import ./hardware { NestMemory, NestPage, OrbitMemory, Receiver, Slot, Uptime, nest_page_count }
 import ./simulated/chip { Chip }
 import ./simulated/sky
 
@@ -22,15 +22,20 @@ pub type Handheld {
   pub place: Place = tortuguero,
   pub cover: Cover = :open,
   pub pages: [[u8; 64]; 32] = [[0xff; 64]; 32],
+  pub nest_pages: [[u8; 64]; nest_page_count] = [[0xff; 64]; nest_page_count],
 
   // Faults
   pub clock_error_ppm: Int = 0,
   pub byte_error_rate: F64 = 0.0,
   pub command_loss_rate: F64 = 0.0,
-  pub torn_write_rate: F64 = 0.0,
+  pub torn_write_rate: F64 = 0.0,  // This is for both memories.
+  pub stuck_nest_page: NestPage? = none,
+  pub drops_nest_writes: Bool = false,
 
   pub readonly time: Moment = dusk,
   pub readonly powered_time: Duration = 0s,
+  pub readonly nest_bytes_written: Int = 0,
+  bytes_until_cut: Size? = none,
   booted: Moment = dusk,
   microamp_micros: Int,
   chip: Chip? = none,
@@ -65,10 +70,18 @@ pub fn Handheld.sleep_until(edit self, uptime: Uptime) {
   }
 }
 
+// Has the power fail once this many more bytes have been written to the nest memory, which may be
+// in the middle of a page. The simulator can't stop the program there, so neither memory takes
+// another byte. Ignore what the driver says after that, and call `lose_power`.
+pub fn Handheld.cut_power_after(edit self, bytes: Size) { @bytes_until_cut = bytes }
+
+pub fn Handheld.is_power_cut(self) -> Bool { @bytes_until_cut == 0 }
+
 // Takes the battery out for a while. The uptime starts again, and the program needs a new driver.
 pub fn Handheld.lose_power(edit self, outage: Duration) {
   @chip = none
   @line.clear()
+  @bytes_until_cut = none
   @time += outage
   @booted = @time
 }
@@ -117,7 +130,28 @@ pub Handheld is OrbitMemory {
   fn read_page(self, slot: Slot) -> [u8; 64] { @pages[slot] }
 
   fn write_page(edit self, slot: Slot, page: [u8; 64]) {
-    size = if @rng.chance(@torn_write_rate) { @rng.below(64) } else { 64 }
-    @pages[slot][..size].copy_from(page[..size])
+    size = @size_of_write()
+    if not @is_power_cut() { @pages[slot][..size].copy_from(page[..size]) }
   }
+}
+
+pub Handheld is NestMemory {
+  fn read_nest_page(self, page: NestPage) -> [u8; 64] { @nest_pages[page] }
+
+  fn write_nest_page(edit self, page: NestPage, bytes: [u8; 64]) {
+    if @drops_nest_writes or @stuck_nest_page == page { return }
+
+    var size = @size_of_write()
+    if @bytes_until_cut is some(left) {
+      size = min(size, left)
+      @bytes_until_cut = left - size
+    }
+
+    @nest_pages[page][..size].copy_from(bytes[..size])
+    @nest_bytes_written += size
+  }
+}
+
+fn Handheld.size_of_write(edit self) -> Size {
+  if @rng.chance(@torn_write_rate) { @rng.below(64) } else { 64 }
 }

@@ -50,3 +50,35 @@ test "trees let the time through, but no orbit data" {
     and status.time == handheld.time
     and status.heard.count_ones() == heard
 }
+
+fn Handheld.fill_nest_pages(edit self, pages: [NestPage], byte: u8) {
+  with NestMemory = edit self {
+    for page in pages { NestMemory.write_nest_page(page, [byte; 64]) }
+  }
+}
+
+fn Handheld.bytes_holding(self, byte: u8) -> List<Int> {
+  @nest_pages[..3].map(page => page.count(each => each == byte))
+}
+
+test "a power cut tears one write, and stops the rest until the power is back" {
+  var handheld = Handheld.new(0)
+  handheld.cut_power_after(64 + 10)
+  handheld.fill_nest_pages([0, 1, 2], 7)
+  with OrbitMemory = edit handheld { OrbitMemory.write_page(0, [7; 64]) }
+  expect handheld.is_power_cut() and handheld.nest_bytes_written == 74
+  expect handheld.bytes_holding(7) == [64, 10, 0] and not handheld.pages[0].has(7)
+
+  handheld.lose_power(1m)
+  handheld.fill_nest_pages([2], 7)
+  expect handheld.bytes_holding(7) == [64, 10, 64]
+}
+
+test "one page of the nest memory can refuse writes, or all of them can" {
+  var handheld = Handheld.new(0)
+  handheld.stuck_nest_page = 1
+  handheld.fill_nest_pages([0, 1, 2], 7)
+  handheld.drops_nest_writes = true
+  handheld.fill_nest_pages([0, 1, 2], 8)
+  expect handheld.bytes_holding(7) == [64, 0, 64]
+}
