@@ -1,0 +1,145 @@
+// Keeps the night's log in the nest memory, safe from a power loss and from one bad page.
+//
+// Each line's latest change is held in two pages. A new change is written to two others, and only
+// then are the old ones free, so a torn write can't touch anything that's needed. A change counts
+// from its first copy, and `restore` makes the second if a power loss came between them.
+
+must only panic explicitly
+
+import ../hardware { NestMemory, NestPage, nest_page_count }
+import ./records { Change, Entry, Line, LineCount, Record, lines_per_night }
+
+type Records = [Record?; nest_page_count]
+
+pub type Journal {
+  pub readonly earlier_nests: u32 = 0,
+  pub readonly lines_used: LineCount = 0,
+  pub readonly entries: [Entry?; lines_per_night] = [none; lines_per_night],
+  sequence: u32 = 0,  // That of the last copy that was written.
+  holders: [Line?; nest_page_count] = [none; nest_page_count],  // This is none for a free page.
+}
+  claim every line in @lines_used..lines_per_night { @entries[line] is none }
+
+// Reads the log of the night that was last written to, and replaces any copies that are missing.
+pub fn Journal.restore() -> Journal {
+  var found: Records = [none; nest_page_count]
+  for page in 0..nest_page_count {
+    found[page] = records.decode(NestMemory.read_nest_page(page))
+  }
+
+  last = newest(found, (_, _) => true) else return Journal {}
+  var journal = Journal {
+    earlier_nests: last.record.change.earlier_nests,
+    sequence: last.record.sequence,
+  }
+
+  // Nothing is written until every page that's needed is known.
+  var unpaired: [Change?; lines_per_night] = [none; lines_per_night]
+  for line in 0..lines_per_night { unpaired[line] = journal.restore_line(found, line) }
+  for change in unpaired {
+    if change is some(needed) and journal.write_copy(needed) is none { break }
+  }
+
+  journal
+}
+
+// Takes up a line's latest change, and returns it if it has only one copy.
+fn Journal.restore_line(edit self, found: Records, line: Line) -> Change? {
+  night = @earlier_nests
+  latest = try newest(found, (_, change) => sets(change, night, line))
+  change = latest.record.change
+  @lines_used = max(@lines_used, change.lines_used)
+  @entries[change.line] = change.entry
+  @holders[latest.page] = line
+
+  // The second copy has to be the one that we'd fall back on.
+  fallback = newest(found, (page, other) => page != latest.page and sets(other, night, line))
+  if fallback is some(second) and second.record.change == change {
+    @holders[second.page] = line
+    return none
+  }
+
+  change
+}
+
+fn sets(change: Change, night: u32, line: Line) -> Bool {
+  change.earlier_nests == night and change.line == line
+}
+
+data Found { page: NestPage, record: Record }
+
+fn newest(found: Records, is_wanted: pure fn(NestPage, Change) -> Bool) -> Found? {
+  var best: Found? = none
+  for page in 0..nest_page_count {
+    record = found[page] else continue
+    if best is some(other) and other.record.sequence >= record.sequence { continue }
+    if is_wanted(page, record.change) { best = Found { page, record } }
+  }
+
+  best
+}
+
+// Makes a change, and returns false if the memory won't take it. One that leaves no lines used
+// starts a new night.
+pub fn Journal.commit(edit self, change: Change) -> Bool {
+  proved require change.lines_used == 0
+    or (change.earlier_nests == @earlier_nests and change.lines_used >= @lines_used)
+
+  claim if not result { identical(self, old self) }
+  claim if result {
+    @earlier_nests == change.earlier_nests and @lines_used == change.lines_used
+  }
+
+  claim if result and change.lines_used > 0 {
+    every line: Line {
+      @entries[line] == if line == change.line { change.entry } else { (old @entries)[line] }
+    }
+  }
+
+  // No page that holds part of the log is written to, so a power loss can't damage it.
+  claim before NestMemory.write_nest_page(page, _) { (old @holders)[page] is none }
+
+  first = @write_copy(change) else return false
+  second = @write_copy(change)
+
+  is_new_night = change.lines_used == 0
+  for page in 0..nest_page_count {
+    is_replaced = is_new_night or @holders[page] == change.line
+    if is_replaced and page != first and page != second { @holders[page] = none }
+  }
+
+  if is_new_night { @entries = [none; lines_per_night] }
+  @earlier_nests = change.earlier_nests
+  @lines_used = change.lines_used
+  @entries[change.line] = change.entry
+  true
+}
+
+// Writes a change to the first free page that will take it, and returns that page.
+//
+// Each copy has a sequence of its own. Suppose that a change was cut short, and that its one page
+// was misread at startup. If that page reads again later, the next change's second copy outranks
+// it.
+fn Journal.write_copy(edit self, change: Change) -> NestPage? {
+  sequence = try @sequence.checked_add(1)
+  bytes = records.encode(Record { sequence, change })
+  for page in 0..nest_page_count {
+    if @holders[page] is none and try_write(page, bytes) {
+      @sequence = sequence
+      @holders[page] = change.line
+      return page
+    }
+  }
+
+  none
+}
+
+fn try_write(page: NestPage, bytes: [u8; 64]) -> Bool {
+  NestMemory.write_nest_page(page, bytes)
+  if NestMemory.read_nest_page(page) == bytes { return true }
+
+  // If it was only the read that went wrong, a change that failed would turn up at the next
+  // startup.
+  NestMemory.write_nest_page(page, [0; 64])
+  false
+}

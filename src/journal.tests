@@ -1,0 +1,121 @@
+import ./average { Fix }
+
+// `deaf` refuses writes, and `blind` reads as zeros, though it keeps what it holds.
+shared type Memory {
+  pages: [[u8; 64]; 256] = [[0xff; 64]; 256],
+  deaf: NestPage? = none,
+  blind: NestPage? = none,
+  misreads_all: Bool = false,
+  writes_left: Size = 1_000_000,
+}
+
+Memory is NestMemory {
+  fn read_nest_page(self, page: NestPage) -> [u8; 64] {
+    if @misreads_all or @blind == page { [0; 64] } else { @pages[page] }
+  }
+
+  fn write_nest_page(edit self, page: NestPage, bytes: [u8; 64]) {
+    if @deaf == page or @writes_left == 0 { return }
+    @writes_left -= 1
+    @pages[page] = bytes
+  }
+}
+
+with NestMemory = Memory {}
+
+fn entry(error_cm: Int) -> Entry {
+  Entry {
+    fix: Fix { latitude: 1, longitude: 2, quality: :good, error_cm, positions: 3 },
+    time: none,
+  }
+}
+
+fn Journal.set(edit self, line: Line, error_cm: Int?) -> Bool {
+  lines_used = max(@lines_used, line + 1)
+  @commit(Change { earlier_nests: @earlier_nests, lines_used, line, entry: error_cm.map(entry) })
+}
+
+fn Journal.errors(self) -> List<Int> { @entries.filter_map(each => each?.fix.error_cm) }
+
+fn journal_of(errors: [Int]) -> Journal {
+  var journal = Journal.restore()
+  for line, error_cm in errors { expect journal.set(line, error_cm) }
+  journal
+}
+
+const new_night = Change { earlier_nests: 2, lines_used: 0, line: 0, entry: none }
+
+test "a sound log is restored as it was, without a write" {
+  var journal = journal_of([10, 20, 30])
+  expect journal.set(1, 21) and journal.set(2, none)
+  writes = NestMemory.write_nest_page.calls.size
+  expect writes == 2 * 5 and Journal.restore() == journal and journal.errors() == [10, 21]
+  expect NestMemory.write_nest_page.calls.size == writes
+}
+
+test "a new night frees the last one's pages, and its records don't come back" {
+  var journal = journal_of([10, 20])
+  expect journal.commit(new_night) and journal.holders.count(line => line is not none) == 2
+  expect Journal.restore() == journal and journal.errors().is_empty()
+  expect journal.set(0, 30) and Journal.restore() == journal and journal.errors() == [30]
+}
+
+test "a change that has one copy is given another at startup, and then survives a bad page" {
+  var journal = journal_of([10])
+  NestMemory.writes_left = 1
+  expect journal.set(0, each(some(11), none))
+  NestMemory.writes_left = 1
+  expect Journal.restore().errors() == journal.errors()
+
+  NestMemory.blind = each(0..6)
+  expect Journal.restore().errors() == journal.errors()
+}
+
+test "the record that began a night doesn't pass for a copy of one that empties its first line" {
+  var journal = journal_of([10, 20])
+  expect journal.commit(new_night) and journal.set(0, 30)
+  NestMemory.writes_left = 1
+  expect journal.set(0, none)
+  NestMemory.writes_left = 1
+  _ = Journal.restore()
+
+  NestMemory.blind = each(0..8)
+  restored = Journal.restore()
+  expect restored.errors().is_empty() and restored.lines_used == 1
+}
+
+test "a change that can't be read back fails, and doesn't turn up later" {
+  var journal = journal_of([10])
+  NestMemory.misreads_all = true
+  expect not journal.set(0, none) and not journal.commit(new_night) and not journal.set(1, 20)
+  NestMemory.misreads_all = false
+  expect journal.errors() == [10] and Journal.restore() == journal
+}
+
+test "a page that's out of reach for a while can't overrule what was saved meanwhile" {
+  var journal = journal_of([10, 20])
+  NestMemory.writes_left = 1
+  expect if each(false, true) { journal.commit(new_night) } else { journal.set(2, 99) }
+
+  NestMemory.writes_left = 2
+  NestMemory.blind = 4
+  NestMemory.deaf = 4
+  expect journal_of([]).set(2, 30)
+  NestMemory.blind = none
+  expect Journal.restore().errors() == [10, 20, 30]
+}
+
+test "startup gives up on missing copies once the memory refuses one" {
+  _ = journal_of(List.filled(100, 10))
+  for page in 0..200 by 2 { NestMemory.pages[page] = [0; 64] }
+  NestMemory.writes_left = 0
+  writes = NestMemory.write_nest_page.calls.size
+  expect Journal.restore().errors().size == 100
+  expect NestMemory.write_nest_page.calls.size - writes == 2 * 156
+}
+
+test "a record with the last sequence stops changes, and isn't overtaken by a wrapped one" {
+  NestMemory.pages[7] = records.encode(Record { sequence: u32.max_value(), change: new_night })
+  var journal = Journal.restore()
+  expect not journal.set(0, 10) and journal.earlier_nests == 2
+}
