@@ -9,11 +9,12 @@ pub module
 // bench/main.stet claims that the driver itself never does.
 must only panic explicitly
 
-import ./hardware { OrbitMemory, Receiver, Uptime }
+import ./hardware { NestMemory, OrbitMemory, Receiver, Uptime }
 import ./src/average
 import ./src/budget { longest_poll_gap }
 import ./src/frames { Report, Search, satellites_for_position }
 import ./src/mark { Mark }
+import ./src/nest_log { NestLog }
 import ./src/orbits { Orbits }
 import ./src/schedule { Schedule, longest_refresh, satellites_wanted, shortest_rest }
 import ./src/session { Session, bytes_per_poll }
@@ -23,6 +24,9 @@ pub type Plan = budget.Plan
 pub type Charge = budget.Charge
 pub type Fix = average.Fix
 pub type Quality = average.Quality
+pub type Nest = nest_log.Nest
+pub type Nests = nest_log.Nests
+pub type NotSaved = nest_log.NotSaved
 pub type Latitude = frames.Latitude
 pub type Longitude = frames.Longitude
 pub type Satellite = frames.Satellite
@@ -35,9 +39,13 @@ const poll_interval = 250ms
 // A warm start that hasn't finished by now needs satellites that only a full search can find.
 const warm_start_time = 6s
 
-// How a press ended. `no_sky` means that too few satellites can be heard here, `timed_out` that
-// they kept fading, and `no_answer` that the receiver isn't working.
-pub type Outcome = marked(Fix) | no_sky | timed_out | no_answer
+// How a press ended.
+pub type Outcome =
+  | marked(Int, Fix)  // The fix is saved, as the nest with this number.
+  | not_saved(Fix, NotSaved)
+  | no_sky     // Too few satellites can be heard here.
+  | timed_out  // They kept fading.
+  | no_answer  // The receiver isn't working.
 
 // `next_poll` is none if there's nothing to do until the next press.
 pub data Step { outcome: Outcome?, next_poll: Uptime? }
@@ -52,6 +60,7 @@ pub unique type Driver {
   pub plan: Plan,  // Each fix takes one off its `nests`. Poll after you change it.
   pub readonly latest_uptime: Uptime = 0s,  // A clock that ran backward would revive expired data.
   orbits: Orbits,
+  log: NestLog,
   schedule: Schedule = Schedule.new(),
   clock: SkyClock? = none,   // This is none until a satellite has given the time.
   session: Session? = none,  // This is none while the receiver is off.
@@ -67,8 +76,8 @@ pub unique type Driver {
     }
   }
 
-// Starts the driver with whatever orbit data has survived in the memory. Poll next.
-pub fn Driver.new(plan: Plan) -> Driver uses Receiver, OrbitMemory {
+// Starts the driver with whatever orbit data and nests have survived in the memories. Poll next.
+pub fn Driver.new(plan: Plan) -> Driver uses Receiver, OrbitMemory, NestMemory {
   claim last Receiver.set_power(is_on) returned _ and not is_on
   claim not result.is_receiver_on() and not result.is_marking() and result.plan == plan
   claim result.is_on_schedule()
@@ -76,7 +85,7 @@ pub fn Driver.new(plan: Plan) -> Driver uses Receiver, OrbitMemory {
   claim terminates
 
   Receiver.set_power(false)  // A reset of the processor alone may have left it on.
-  Driver { plan, orbits: Orbits.restore() }
+  Driver { plan, orbits: Orbits.restore(), log: NestLog.restore() }
 }
 
 // Turns the receiver off, and drops any press that hasn't been answered.
@@ -93,6 +102,11 @@ pub fn Driver.is_receiver_on(self) -> Bool { @session is not none }
 
 // When a satellite's saved orbit data expires, or none if it has no undamaged data.
 pub fn Driver.orbit_expiry(self, satellite: Satellite) -> Moment? { @orbits.expiry(satellite) }
+
+// Lists the nests in the log, in the order of their numbers.
+pub fn Driver.nests(self) -> Nests { @log.nests() }
+
+pub fn Driver.nest(self, number: Int) -> Nest? { @log.get(number) }
 
 // Begins marking a nest. Poll next, and one of the polls that follow will return the outcome.
 pub fn Driver.press(edit self, now: Uptime) fails AlreadyMarking uses nothing {
@@ -112,7 +126,8 @@ pub fn Driver.press(edit self, now: Uptime) fails AlreadyMarking uses nothing {
 
 // Does whatever is due. `charge` is the least that may be left in the battery. Polling early does
 // no harm, but while the receiver is on, the reserve relies on a poll at least once a second.
-pub fn Driver.poll(edit self, now: Uptime, charge: Charge) -> Step uses Receiver, OrbitMemory {
+pub fn Driver.poll(edit self, now: Uptime, charge: Charge) -> Step
+    uses Receiver, OrbitMemory, NestMemory {
   require now >= @latest_uptime
 
   spec powered_at = (old @session)?.powered_at else now
@@ -123,7 +138,7 @@ pub fn Driver.poll(edit self, now: Uptime, charge: Charge) -> Step uses Receiver
   }
 
   claim if @session is some(session) { session.powered_at == powered_at }
-  claim last Driver.outcome returned ending and ending == result.outcome
+  claim last Driver.answer returned ending and ending == result.outcome
 
   // Only `load` sends orbit data, and it's given the latest that the time can be.
   claim never uses Receiver.write except [Orbits.load, Session.ask_for]
@@ -147,7 +162,7 @@ pub fn Driver.poll(edit self, now: Uptime, charge: Charge) -> Step uses Receiver
   claim if @is_receiver_on() { result.next_poll is some(next) and next <= now + 250ms }
 
   // The reserve only gives up a nest's share when a nest is marked.
-  spec nests_marked = if result.outcome is some(:marked(_)) { 1 } else { 0 }
+  spec nests_marked = if result.outcome is some(:marked(_, _)) { 1 } else { 0 }
   claim @plan == Plan { ..old @plan, nests: u32(max(Int(old @plan.nests) - nests_marked, 0)) }
 
   // Each press gets one answer, within 75 s, and a refresh ends within 60 s.
@@ -183,8 +198,7 @@ pub fn Driver.poll(edit self, now: Uptime, charge: Charge) -> Step uses Receiver
 
   @latest_uptime = now
   @listen(now)
-  outcome = @outcome(now)
-  if outcome is some(ending) { @finish_mark(ending, now) }
+  outcome = @answer(now)
 
   if @mark is some(mark) {
     @run(@search_for(mark, now), now)
@@ -247,16 +261,30 @@ fn Driver.listen(edit self, now: Uptime) {
   }
 }
 
-// How the press ends, or none if there's no press or it's worth going on.
-fn Driver.outcome(self, now: Uptime) -> Outcome? {
-  claim if result is some(:marked(fix)) { @mark is some(mark) and mark.fix() == fix }
+// Ends the press and returns its outcome, or none if there's no press or it's worth going on.
+fn Driver.answer(edit self, now: Uptime) -> Outcome? {
+  claim if result is some(:marked(_, fix) | :not_saved(fix, _)) {
+    old @mark is some(mark) and mark.fix() == fix
+  }
 
   mark = try @mark
   setback = @setback(mark, now)
   if setback is none and not mark.has_enough() { return none }
 
   // A few positions are better than none, and their quality says how far to trust them.
-  if mark.fix() is some(fix) { :marked(fix) } else { setback }
+  @mark = none
+  fix = mark.fix() else {
+    @schedule.postpone(now)
+    return setback
+  }
+
+  if @session is some(session) and session.has_open_sky() { @schedule.note_open_sky() }
+  number = @log.add(fix, @clock?.time_at(mark.pressed_at)) catch problem {
+    return :not_saved(fix, problem)
+  }
+
+  if @plan.nests > 0 { @plan.nests -= 1 }
+  :marked(number, fix)
 }
 
 fn Driver.setback(self, mark: Mark, now: Uptime) -> Outcome? {
@@ -265,17 +293,6 @@ fn Driver.setback(self, mark: Mark, now: Uptime) -> Outcome? {
   session = try @session
   if session.is_unresponsive(now) { return :no_answer }
   if session.is_hopeless(mark.pressed_at, now) { :no_sky } else { none }
-}
-
-fn Driver.finish_mark(edit self, outcome: Outcome, now: Uptime) {
-  @mark = none
-  match outcome {
-    :marked(_) => {
-      if @plan.nests > 0 { @plan.nests -= 1 }
-      if @session is some(session) and session.has_open_sky() { @schedule.note_open_sky() }
-    }
-    :no_sky | :timed_out | :no_answer => @schedule.postpone(now)
-  }
 }
 
 fn Driver.search_for(self, mark: Mark, now: Uptime) -> Search {

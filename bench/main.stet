@@ -2,10 +2,11 @@
 // Its board can't allocate or panic, so this is also where that's proved of the driver.
 
 import nestfix { Driver, Plan, milliamp_hour }
-import /hardware { OrbitMemory, Receiver, Slot, Uptime }
+import /hardware { NestMemory, NestPage, OrbitMemory, Receiver, Slot, Uptime }
 import /simulated/reports
 
-type Board { waiting: List<u8>, taken: Size, pages: [[u8; 64]; 32] } where taken <= waiting.size
+type Board { waiting: List<u8>, taken: Size, pages: [[u8; 64]; 32], nest_pages: [[u8; 64]; 256] }
+  where taken <= waiting.size
 
 Board is Receiver {
   fn set_power(self, _is_on: Bool) {}
@@ -24,14 +25,19 @@ Board is OrbitMemory {
   fn write_page(edit self, slot: Slot, page: [u8; 64]) { @pages[slot] = page }
 }
 
+Board is NestMemory {
+  fn read_nest_page(self, page: NestPage) -> [u8; 64] { @nest_pages[page] }
+  fn write_nest_page(edit self, page: NestPage, bytes: [u8; 64]) { @nest_pages[page] = bytes }
+}
+
 fn start(edit board: Board, plan: Plan) -> Driver {
   claim never allocates
   claim never panics
 
-  with Receiver, OrbitMemory = edit board { Driver.new(plan) }
+  with Receiver, OrbitMemory, NestMemory = edit board { Driver.new(plan) }
 }
 
-// Presses the button whenever it's free, and returns true if a nest was marked.
+// Presses the button whenever it's free, and returns true if it got a fix.
 fn press_and_poll(edit driver: Driver, edit board: Board, now: Uptime) -> Bool {
   require now >= driver.latest_uptime
 
@@ -39,8 +45,11 @@ fn press_and_poll(edit driver: Driver, edit board: Board, now: Uptime) -> Bool {
   claim never panics
 
   if not driver.is_marking() { driver.press(now) }
-  step = with Receiver, OrbitMemory = edit board { driver.poll(now, 1000 * milliamp_hour) }
-  step.outcome is some(:marked(_))
+  step = with Receiver, OrbitMemory, NestMemory = edit board {
+    driver.poll(now, 1000 * milliamp_hour)
+  }
+
+  step.outcome is some(:marked(_, _) | :not_saved(_, _))
 }
 
 fn reports_at(now: Uptime, stamp_ms: u32) -> List<u8> {
@@ -51,12 +60,12 @@ fn reports_at(now: Uptime, stamp_ms: u32) -> List<u8> {
 }
 
 fn main() {
-  var board = Board { waiting: [], taken: 0, pages: [[0; 64]; 32] }
+  var board = Board { waiting: [], taken: 0, pages: [[0; 64]; 32], nest_pages: [[0; 64]; 256] }
   plan = Plan { nests: 0, dawn: 0s, idle_microamps: 400 }
   var driver = start(edit board, plan)
 
   polls = 12h / 250ms
-  var nests = 0, powered_at = 0s
+  var fixes = 0, powered_at = 0s
   started = Clock.monotonic()
   for tick in 0..polls {
     now = tick * 250ms
@@ -67,8 +76,8 @@ fn main() {
       board.taken = 0
     }
 
-    nests += Int(press_and_poll(edit driver, edit board, now))
+    fixes += Int(press_and_poll(edit driver, edit board, now))
   }
 
-  Console.print("{polls} polls marked {nests} nests in {Clock.monotonic() - started}")
+  Console.print("{polls} polls gave {fixes} fixes in {Clock.monotonic() - started}")
 }

@@ -1,7 +1,7 @@
 // Patrols a simulated beach from dusk to dawn, and prints what the driver does.
 
-import nestfix { Driver, Outcome, Plan, milliamp_hour }
-import /hardware { OrbitMemory, Receiver, Uptime }
+import nestfix { Driver, Fix, Outcome, Plan, milliamp_hour }
+import /hardware { NestMemory, OrbitMemory, Receiver, Uptime }
 import /simulator { Cover, Handheld }
 
 type Event = press | walk(Cover) | battery_falls_out
@@ -32,7 +32,7 @@ fn start_driver(edit handheld: Handheld, nests: u32, dawn: Moment) -> Driver {
     idle_microamps: simulator.idle_microamps,
   }
 
-  with Receiver, OrbitMemory = edit handheld { Driver.new(plan) }
+  with Receiver, OrbitMemory, NestMemory = edit handheld { Driver.new(plan) }
 }
 
 // This is a handheld's main loop: sleep until the driver's next poll, or until something happens.
@@ -49,7 +49,7 @@ fn Patrol.run_until(edit self, time: Moment) {
 fn Patrol.poll(edit self) {
   was_on = @driver.is_receiver_on()
   (now, charge) = (@handheld.uptime(), @handheld.charge())
-  step = with Receiver, OrbitMemory = edit @handheld { @driver.poll(now, charge) }
+  step = with Receiver, OrbitMemory, NestMemory = edit @handheld { @driver.poll(now, charge) }
   @next_poll = step.next_poll
 
   if step.outcome is some(outcome) {
@@ -82,15 +82,18 @@ fn Patrol.handle(edit self, event: Event) {
 
 fn describe(outcome: Outcome) -> Text {
   match outcome {
-    :marked(fix) => {
-      place = "{degrees(fix.latitude)}, {degrees(fix.longitude)}"
-      meters = (F64(fix.error_cm) / 100.0).to_fixed(1)
-      "Nest at {place} ±{meters} m ({fix.quality}, from {fix.positions} positions)"
-    }
+    :marked(number, fix) => "Nest {number} at {describe_fix(fix)}"
+    :not_saved(fix, problem) => "Write down {describe_fix(fix)}. It isn't saved, as {problem}"
     :no_sky => "Too few satellites here. Step out from the trees"
     :timed_out => "The signals keep fading. Try again"
     :no_answer => "The receiver isn't answering"
   }
+}
+
+fn describe_fix(fix: Fix) -> Text {
+  place = "{degrees(fix.latitude)}, {degrees(fix.longitude)}"
+  meters = (F64(fix.error_cm) / 100.0).to_fixed(1)
+  "{place} ±{meters} m ({fix.quality}, from {fix.positions} positions)"
 }
 
 fn degrees(angle: Int) -> Text { (F64(angle) / 1e7).to_fixed(6) }

@@ -65,6 +65,11 @@ pub fn SkyClock.latest(self, now: Uptime) -> Moment {
   @newest.time + (1s + elapsed + max_drift(elapsed))
 }
 
+// Our best estimate of the satellites' time at an uptime, which may be before the newest reading.
+pub fn SkyClock.time_at(self, uptime: Uptime) -> Moment {
+  @newest.time + (uptime - @newest.read_at)
+}
+
 // Arithmetic on times is clamped after thousands of years, so claims stop well short of that.
 pub const century = 24h * 36_525
 

@@ -15,7 +15,7 @@ sed -n '/^```stet$/,/^```$/p' "$package/README.md" | sed '/^```/d' > src/main.st
 stet build src/main.stet -o "$scratch/example"
 
 printed=$("$scratch/example")
-expected='105432020, -835023976: good'  # This is 35 cm from the simulator's beach.
+expected='Nest 1 at 105432020, -835023976: good'  # This is 35 cm from the simulator's beach.
 if [ "$printed" != "$expected" ]; then
   echo "README.md's example printed '$printed', and not '$expected'" >&2
   exit 1

@@ -1,11 +1,11 @@
 // Things on the serial line that the simulator never sends.
 
 import nestfix { Driver, Plan }
-import /hardware { OrbitMemory, Receiver }
+import /hardware { NestMemory, OrbitMemory, Receiver }
 import /simulated/reports
 import ./board { Board }
 
-with Receiver, OrbitMemory = Board {}
+with Receiver, OrbitMemory, NestMemory = Board {}
 
 fn pressed_driver() -> Driver {
   var driver = Driver.new(Plan { nests: 1, dawn: 0s, idle_microamps: 0 })
@@ -41,7 +41,7 @@ test "leftover positions aren't used, however many there are and however they're
 
   // What arrives after them is used, and is all that's in the fix.
   Receiver.waiting = reports.position(3000, 500, 600, 100, 8)
-  expect driver.poll(5s, 0).outcome is some(:marked(fix))
+  expect driver.poll(5s, 0).outcome is some(:marked(_, fix))
     and (fix.latitude, fix.longitude, fix.positions) == (500, 600, 1)
 }
 
@@ -50,10 +50,17 @@ test "positions are only used if their stamps aren't in the future" {
   Receiver.waiting = positions([4010, 5000, 0xffff_ffff])
   expect driver.poll(4s, 0).outcome is none
   Receiver.waiting = positions([1000, 2000, 3000])
-  expect driver.poll(4s, 0).outcome is some(:marked(_))
+  expect driver.poll(4s, 0).outcome is some(:marked(_, _))
 }
 
 test "stopping the driver turns the receiver off" {
   pressed_driver().stop()
   expect Receiver.set_power.calls.map(call => call.args.is_on) == [false, true, false]
+}
+
+test "a nest has no time if the receiver never gave one" {
+  var driver = pressed_driver()
+  Receiver.waiting = positions([1000, 2000, 3000])
+  expect driver.poll(4s, 0).outcome is some(:marked(1, fix))
+    and pressed_driver().nests().list() == [nestfix.Nest { number: 1, fix, time: none }]
 }

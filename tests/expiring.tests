@@ -51,5 +51,5 @@ test "however long the data lasts, it isn't used once it has expired, and is use
   var rig = rig_whose_data_lasts(life)
   flicker(edit rig, each(0s, 30s, 59s))
   outcome = slow_press(edit rig)
-  if life >= 250s { expect outcome is :marked(_) }
+  if life >= 250s { expect outcome is :marked(_, _) }
 }

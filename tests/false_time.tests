@@ -1,7 +1,7 @@
 // Which orbit data is loaded when a status is late, or gives the wrong time.
 
 import nestfix { Driver, Plan }
-import /hardware { OrbitMemory, Receiver, Uptime }
+import /hardware { NestMemory, OrbitMemory, Receiver, Uptime }
 import /simulated/reports
 import ./board { Board }
 
@@ -18,7 +18,7 @@ fn board_with_orbits() -> Board {
   Board { pages }
 }
 
-with Receiver, OrbitMemory = board_with_orbits()
+with Receiver, OrbitMemory, NestMemory = board_with_orbits()
 
 fn new_driver() -> Driver { Driver.new(Plan { nests: 2, dawn: 0s, idle_microamps: 0 }) }
 
@@ -51,7 +51,7 @@ fn mark_nest(edit driver: Driver, pressed_at: Uptime, errors: [Duration]) -> Lis
   }
 
   Receiver.waiting = [100, 200, 300].flat_map(stamp => reports.position(u32(stamp), 1, 2, 100, 8))
-  expect driver.poll(now, 0).outcome is some(:marked(_))
+  expect driver.poll(now, 0).outcome is some(:marked(_, _))
   loaded
 }
 

@@ -26,7 +26,7 @@ test "a press under open sky gets a good fix, wherever the handheld was until th
 
   rig.handheld.cover = :open
   (outcome, took) = rig.mark()
-  expect outcome is :marked(fix) and fix.quality == :good and is_at(fix, rig.handheld.place)
+  expect outcome is :marked(_, fix) and fix.quality == :good and is_at(fix, rig.handheld.place)
   expect took <= 45s
 }
 
@@ -45,5 +45,5 @@ test "with saved data, dropouts of up to three seconds don't spoil a fix" (drops
     second += 1
   }
 
-  expect outcome is some(:marked(fix)) and fix.quality != :poor
+  expect outcome is some(:marked(_, fix)) and fix.quality != :poor
 }

@@ -5,7 +5,7 @@ test "the first nest takes a full search, and the next a warm start" {
   var rig = Rig.new()
   for expected in [39s, 5s] {
     (outcome, took) = rig.mark()
-    expect outcome is :marked(fix) and is_at(fix, rig.handheld.place) and fix.quality == :good
+    expect outcome is :marked(_, fix) and is_at(fix, rig.handheld.place) and fix.quality == :good
     expect took == expected and not rig.handheld.is_powered()
   }
 
@@ -16,7 +16,7 @@ test "under palms, saved orbit data gives a fair fix" {
   var rig = Rig.warmed_up()
   rig.handheld.cover = :palms
   (outcome, took) = rig.mark()
-  expect outcome is :marked(fix) and fix.quality == :fair and fix.positions == 10
+  expect outcome is :marked(_, fix) and fix.quality == :fair and fix.positions == 10
   expect took == 12s
 }
 
@@ -49,7 +49,7 @@ test "four satellites are enough for a full search and then a warm start, and th
 
   rig.handheld.cover = :only(0xf000_0000)
   (outcome, took) = rig.mark()
-  expect outcome is :marked(_) and took == 46s
+  expect outcome is :marked(_, _) and took == 46s
   expect rig.mark().1 == 12s
 }
 
@@ -59,7 +59,7 @@ test "a fix that's cut short is returned as poor" {
   _ = rig.poll()
   rig.wait(3s)
   rig.handheld.cover = :forest
-  expect rig.answer() is :marked(fix) and fix.positions == 1 and fix.quality == :poor
+  expect rig.answer() is :marked(_, fix) and fix.positions == 1 and fix.quality == :poor
 }
 
 test "signals that keep fading are given up on at the deadline" {
@@ -90,7 +90,7 @@ test "lost commands and orbit data are sent again" {
   rig.driver.press(pressed_at)
   _ = rig.poll()
   rig.handheld.command_loss_rate = 0.0
-  expect rig.answer() is :marked(_)
+  expect rig.answer() is :marked(_, _)
   expect rig.handheld.uptime() - pressed_at == 6s
 }
 
@@ -104,7 +104,7 @@ test "after a power loss, saved data is restored as soon as the time is known" {
   var rig = Rig.warmed_up()
   rig.lose_power(10m)
   (outcome, took) = rig.mark()
-  expect outcome is :marked(_) and took == 11s
+  expect outcome is :marked(_, _) and took == 11s
 }
 
 test "under palms after a power loss, three lost reports don't cost the nest" {
@@ -118,7 +118,7 @@ test "under palms after a power loss, three lost reports don't cost the nest" {
   rig.handheld.byte_error_rate = 1.0
   rig.wait(3s)
   rig.handheld.byte_error_rate = 0.0
-  expect rig.answer() is :marked(fix) and fix.quality == :fair
+  expect rig.answer() is :marked(_, fix) and fix.quality == :fair
 }
 
 test "data that expired or decayed while the power was off is downloaded again" {
@@ -131,5 +131,5 @@ test "data that expired or decayed while the power was off is downloaded again" 
   // After twelve hours, the same satellites are up again.
   rig.lose_power(if is_decayed { 1m } else { 12h })
   (outcome, took) = rig.mark()
-  expect outcome is :marked(_) and took == 39s
+  expect outcome is :marked(_, _) and took == 39s
 }

@@ -50,10 +50,11 @@ fn Night.mark(edit self) {
   @rig.handheld.place.latitude += 45_000
   (outcome, took) = @rig.mark()
   expect took <= 76s
-  if outcome is :marked(fix) {
+  if outcome is :marked(_, fix) | :not_saved(fix, _) {
     expect is_at(fix, @rig.handheld.place) and fix.error_cm <= 1500
-    @nests_left = max(@nests_left - 1, 0)
   }
+
+  if outcome is :marked(_, _) { @nests_left = max(@nests_left - 1, 0) }
 }
 
 fn Night.step(edit self) {

@@ -5,7 +5,7 @@ test "a few refreshes keep every nest of the night to a warm start" {
   for _ in 0..40 {
     rig.wait(17.9m)
     (outcome, took) = rig.mark()
-    expect outcome is :marked(fix) and fix.quality == :good and took <= 6s
+    expect outcome is :marked(_, fix) and fix.quality == :good and took <= 6s
   }
 
   expect rig.handheld.powered_time <= 40 * 5s + 10 * 36s
@@ -58,7 +58,7 @@ test "under a cliff, presses don't repeat a refresh that got all that it could" 
   var rig = Rig.new(dawn: 12h)
   rig.handheld.cover = :only(0x5555_5555)
   rig.wait(1m)
-  expect rig.mark().0 is :marked(_) and not rig.handheld.is_powered()
+  expect rig.mark().0 is :marked(_, _) and not rig.handheld.is_powered()
 }
 
 test "after a power loss, the receiver is only on long enough to read the time" {
@@ -78,7 +78,7 @@ test "positions that a refresh measured before the press are left out, though th
   // Nothing is read for a while, so positions queue up, and one more is being measured.
   rig.handheld.sleep_until(rig.handheld.uptime() + 12s + each(0..10) * 100ms)
   rig.handheld.place.latitude += 50_000
-  expect rig.mark().0 is :marked(fix) and is_at(fix, rig.handheld.place) and fix.quality == :good
+  expect rig.mark().0 is :marked(_, fix) and is_at(fix, rig.handheld.place) and fix.quality == :good
 }
 
 test "a refresh doesn't begin unless all of it fits above the reserve" {
@@ -95,7 +95,7 @@ test "a refresh stops at once if the reserve grows, and a press still works" {
   rig.driver.plan.nests = 1000
   rig.wait(1h)
   expect rig.handheld.powered_time == 10.25s
-  expect rig.mark().0 is :marked(_) and rig.driver.plan.nests == 999
+  expect rig.mark().0 is :marked(_, _) and rig.driver.plan.nests == 999
 }
 
 test "a refresh that the battery couldn't spare is looked at again every five minutes" {
@@ -164,7 +164,7 @@ test "a press that's just out of the forest gets a fix, though the refresh found
   rig.handheld.cover = :forest
   rig.wait(12s)
   rig.handheld.cover = :open
-  expect rig.mark().0 is :marked(fix) and fix.quality == :good
+  expect rig.mark().0 is :marked(_, fix) and fix.quality == :good
 }
 
 test "a failed press puts a refresh off until a press hears four strong signals" {
@@ -176,7 +176,7 @@ test "a failed press puts a refresh off until a press hears four strong signals"
   wakeup = rig.next_poll
 
   rig.handheld.cover = :palms
-  expect rig.mark().0 is :marked(_) and not rig.handheld.is_powered() and rig.next_poll == wakeup
+  expect rig.mark().0 is :marked(_, _) and not rig.handheld.is_powered() and rig.next_poll == wakeup
 
   rig.handheld.cover = :only(0xf000_0000)  // These have saved data, so nothing is downloaded.
   expect rig.mark().1 == 12s and rig.handheld.is_powered()

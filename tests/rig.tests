@@ -1,7 +1,7 @@
 // A driver on a simulated handheld, with the loop that a program would run.
 
-import nestfix { Driver, Fix, Outcome, Charge, Plan, milliamp_hour }
-import /hardware { OrbitMemory, Receiver, Uptime }
+import nestfix { Driver, Fix, Nest, Outcome, Charge, Plan, milliamp_hour }
+import /hardware { NestMemory, OrbitMemory, Receiver, Uptime }
 import /simulator { Handheld, Place }
 
 pub unique data Rig {
@@ -20,7 +20,7 @@ pub fn Rig.new(
 ) -> Rig {
   var handheld = Handheld.new(charge, seed)
   plan = Plan { nests, dawn, idle_microamps: simulator.idle_microamps }
-  driver = with Receiver, OrbitMemory = edit handheld { Driver.new(plan) }
+  driver = with Receiver, OrbitMemory, NestMemory = edit handheld { Driver.new(plan) }
   Rig { handheld, driver }
 }
 
@@ -32,10 +32,17 @@ pub fn Rig.warmed_up() -> Rig {
   rig
 }
 
+// A rig that has fresh orbit data, and a nest memory that's blank.
+pub fn Rig.ready() -> Rig {
+  var rig = Rig.new(dawn: 1h)
+  rig.wait(2m)
+  rig
+}
+
 pub fn Rig.poll(edit self) -> Outcome? {
   now = @handheld.uptime()
   charge = @handheld.charge()
-  step = with Receiver, OrbitMemory = edit @handheld { @driver.poll(now, charge) }
+  step = with Receiver, OrbitMemory, NestMemory = edit @handheld { @driver.poll(now, charge) }
   @next_poll = step.next_poll
   step.outcome
 }
@@ -57,6 +64,18 @@ pub fn Rig.mark(edit self) -> (Outcome, Duration) {
   (@answer(), @handheld.uptime() - pressed_at)
 }
 
+// Marks a nest 200 m further north, and returns it as the log should have it.
+pub fn Rig.mark_nest(edit self) -> Nest {
+  @handheld.place.latitude += 18_000
+  pressed_at = @handheld.time
+  :marked(number, fix) = @mark().0 else panic("the nest wasn't saved")
+  time = @driver.nest(number)?.time else panic("the nest has no time")
+  expect is_at(fix, @handheld.place) and pressed_at - 2s <= time <= pressed_at + 2s
+  Nest { number, fix, time }
+}
+
+pub fn Rig.log(self) -> List<Nest> { @driver.nests().list() }
+
 pub fn Rig.answer(edit self) -> Outcome {
   loop {
     if @poll() is some(outcome) { return outcome }
@@ -68,7 +87,7 @@ pub fn Rig.answer(edit self) -> Outcome {
 pub fn Rig.lose_power(edit self, outage: Duration) {
   plan = Plan { ..@driver.plan, dawn: max(@driver.plan.dawn - @handheld.uptime() - outage, 0s) }
   @handheld.lose_power(outage)
-  @driver = with Receiver, OrbitMemory = edit @handheld { Driver.new(plan) }
+  @driver = with Receiver, OrbitMemory, NestMemory = edit @handheld { Driver.new(plan) }
   @next_poll = 0s
 }
 

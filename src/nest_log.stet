@@ -1,0 +1,81 @@
+// The night's nests, by number.
+
+must only panic explicitly
+
+import ./average { Fix }
+import ./journal { Journal }
+import ./records { Change, Entry, Line }
+
+// `time` is the satellites' time at the press that marked it, or none if that wasn't known.
+pub data Nest { number: Int, fix: Fix, time: Moment? }
+
+pub type NotSaved = log_full | memory_failed
+
+NotSaved is Shown {
+  fn text(self) -> Text {
+    match self {
+      :log_full => "the night's log is full"
+      :memory_failed => "the memory won't take it"
+    }
+  }
+}
+
+pub type NestLog { journal: Journal }
+
+pub fn NestLog.restore() -> NestLog { NestLog { journal: Journal.restore() } }
+
+// The number that was given last, on any night, or 0 if none has been.
+pub fn NestLog.last_number(self) -> Int { Int(@journal.earlier_nests) + @journal.lines_used }
+
+fn NestLog.line_of(self, number: Int) -> Line? {
+  Line.of(i128(number) - @journal.earlier_nests - 1)
+}
+
+pub fn NestLog.get(self, number: Int) -> Nest? {
+  claim if result is some(nest) { nest.number == number and 1 <= number <= @last_number() }
+
+  entry = try @journal.entries[try @line_of(number)]
+  Nest { number, fix: entry.fix, time: entry.time }
+}
+
+// The nests in the order of their numbers.
+pub type Nests { log: read NestLog, number: Int }
+
+pub Nests is Iterator {
+  fn next(edit self) -> Nest? {
+    while @number < @log.last_number() {
+      @number += 1
+      if @log.get(@number) is some(nest) { return nest }
+    }
+
+    none
+  }
+}
+
+pub fn NestLog.nests(self) -> Nests { Nests { log: self, number: @journal.earlier_nests } }
+
+// Saves a new nest, and returns its number.
+pub fn NestLog.add(edit self, fix: Fix, time: Moment?) -> Int fails NotSaved {
+  claim if fails { identical(self, old self) }
+  claim if succeeds {
+    result == (old self).last_number() + 1 and result == @last_number()
+  }
+
+  claim if succeeds {
+    @get(result) == Nest { number: result, fix, time } and @agrees_with(old self, except: result)
+  }
+
+  line = Line.of(@journal.lines_used) else fail NotSaved.log_full
+  @set(line, Entry { fix, time })
+  @last_number()
+}
+
+fn NestLog.set(edit self, line: Line, entry: Entry?) fails NotSaved {
+  lines_used = max(@journal.lines_used, line + 1)
+  change = Change { earlier_nests: @journal.earlier_nests, lines_used, line, entry }
+  if not @journal.commit(change) { fail NotSaved.memory_failed }
+}
+
+pub spec fn NestLog.agrees_with(self, other: NestLog, except: Int) -> Bool {
+  every number: Int { number == except or @get(number) == other.get(number) }
+}
