@@ -57,7 +57,7 @@ AlreadyMarking is Shown {
 }
 
 pub unique type Driver {
-  pub plan: Plan,  // Each fix takes one off its `nests`. Poll after you change it.
+  pub plan: Plan,                           // The driver never changes this. Poll after you do.
   pub readonly latest_uptime: Uptime = 0s,  // A clock that ran backward would revive expired data.
   orbits: Orbits,
   log: NestLog,
@@ -107,6 +107,9 @@ pub fn Driver.orbit_expiry(self, satellite: Satellite) -> Moment? { @orbits.expi
 pub fn Driver.nests(self) -> Nests { @log.nests() }
 
 pub fn Driver.nest(self, number: Int) -> Nest? { @log.get(number) }
+
+// How many more nests the reserve covers.
+pub fn Driver.reserved_nests(self) -> u32 { @plan.nests_left(@log.size()) }
 
 // Begins marking a nest. Poll next, and one of the polls that follow will return the outcome.
 pub fn Driver.press(edit self, now: Uptime) fails AlreadyMarking uses nothing {
@@ -158,12 +161,15 @@ pub fn Driver.poll(edit self, now: Uptime, charge: Charge) -> Step
   }
 
   // A refresh only goes on if the reserve will still be there at the next poll.
-  claim if @is_receiver_on() and not @is_marking() { @plan.survives_a_second(charge, now) }
+  claim if @is_receiver_on() and not @is_marking() {
+    @plan.survives_a_second(charge, @log.size(), now)
+  }
+
   claim if @is_receiver_on() { result.next_poll is some(next) and next <= now + 250ms }
 
   // The reserve only gives up a nest's share when a nest is marked.
   spec nests_marked = if result.outcome is some(:marked(_, _)) { 1 } else { 0 }
-  claim @plan == Plan { ..old @plan, nests: u32(max(Int(old @plan.nests) - nests_marked, 0)) }
+  claim @plan == old @plan and @log.size() == (old @log).size() + nests_marked
 
   // Each press gets one answer, within 75 s, and a refresh ends within 60 s.
   claim (result.outcome is not none) == ((old self).is_marking() and not @is_marking())
@@ -283,7 +289,6 @@ fn Driver.answer(edit self, now: Uptime) -> Outcome? {
     return :not_saved(fix, problem)
   }
 
-  if @plan.nests > 0 { @plan.nests -= 1 }
   :marked(number, fix)
 }
 
@@ -309,15 +314,19 @@ fn Driver.keep_refreshing(edit self, now: Uptime, charge: Charge) -> Bool {
   is_due = @refresh_due_at(now) == now
   if @schedule.started_at is some(started_at) {
     is_over = now - started_at >= longest_refresh or @is_refresh_done(is_due, now)
-    if is_over or not @plan.can_spare(longest_poll_gap, charge, now) {
+    if is_over or not @can_spare(longest_poll_gap, charge, now) {
       @schedule.finish(is_due, @has_downloaded_any(), now)
     }
   } else if is_due and now >= @schedule.rests_until {
     // Half a download is worth nothing, so we only begin what we can afford to finish.
-    if @plan.can_spare(longest_refresh + longest_poll_gap, charge, now) { @schedule.start(now) }
+    if @can_spare(longest_refresh + longest_poll_gap, charge, now) { @schedule.start(now) }
   }
 
   @schedule.started_at is not none
+}
+
+fn Driver.can_spare(self, duration: Duration, charge: Charge, now: Uptime) -> Bool {
+  @plan.can_spare(duration, charge, @log.size(), now)
 }
 
 fn Driver.is_refresh_done(self, is_due: Bool, now: Uptime) -> Bool {

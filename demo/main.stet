@@ -25,9 +25,9 @@ const diary: List<(Duration, Event)> = [
 
 unique type Patrol { handheld: Handheld, driver: Driver, dawn: Moment, next_poll: Uptime? = 0s }
 
-fn start_driver(edit handheld: Handheld, nests: u32, dawn: Moment) -> Driver {
+fn start_driver(edit handheld: Handheld, dawn: Moment) -> Driver {
   plan = Plan {
-    nests,
+    nests: 20,
     dawn: handheld.uptime() + (dawn - handheld.time),
     idle_microamps: simulator.idle_microamps,
   }
@@ -74,7 +74,7 @@ fn Patrol.handle(edit self, event: Event) {
     :battery_falls_out => {
       @say("The battery falls out")
       @handheld.lose_power(2m)
-      @driver = start_driver(edit @handheld, @driver.plan.nests, @dawn)
+      @driver = start_driver(edit @handheld, @dawn)
       @next_poll = @handheld.uptime()
     }
   }
@@ -107,7 +107,7 @@ fn main() {
   battery = 30 * milliamp_hour
   var handheld = Handheld.new(battery)
   dusk = handheld.time
-  driver = start_driver(edit handheld, 20, dusk + night)
+  driver = start_driver(edit handheld, dusk + night)
 
   var patrol = Patrol { handheld, driver, dawn: dusk + night }
   for (since_dusk, event) in diary {

@@ -38,6 +38,9 @@ pub fn NestLog.get(self, number: Int) -> Nest? {
   Nest { number, fix: entry.fix, time: entry.time }
 }
 
+// How many nests there are, apart from those that were struck out.
+pub fn NestLog.size(self) -> Size { @journal.entries.count(entry => entry is not none) }
+
 // The nests in the order of their numbers.
 pub type Nests { log: read NestLog, number: Int }
 

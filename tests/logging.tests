@@ -14,6 +14,7 @@ test "each fix is saved as the next nest, and is still there after a power loss"
 
   rig.lose_power(1m)
   expect rig.log() == nests and not rig.handheld.is_powered()
+  expect rig.driver.plan.nests == 20 and rig.driver.reserved_nests() == 17
   expect rig.mark_nest().number == 4
 }
 
@@ -54,7 +55,7 @@ test "a memory of random bytes is an empty log, and one that drops writes saves 
 
   rig.handheld.drops_nest_writes = true
   expect rig.mark().0 is :not_saved(fix, :memory_failed) and is_at(fix, rig.handheld.place)
-  expect rig.log() == [first]
+  expect rig.log() == [first] and rig.driver.reserved_nests() == 19
 
   rig.handheld.drops_nest_writes = false
   rig.lose_power(1m)

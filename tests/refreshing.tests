@@ -41,7 +41,7 @@ test "a press that finds no sky isn't followed by a refresh in the same place" {
   var rig = Rig.new(dawn: 12h)
   rig.handheld.cover = :forest
   expect rig.mark() == (:no_sky, 15s)
-  expect rig.next_poll == 15s + 5m and rig.driver.plan.nests == 20
+  expect rig.next_poll == 15s + 5m and rig.driver.reserved_nests() == 20
 }
 
 test "a press under open sky brings on a refresh that was put off" {
@@ -95,7 +95,7 @@ test "a refresh stops at once if the reserve grows, and a press still works" {
   rig.driver.plan.nests = 1000
   rig.wait(1h)
   expect rig.handheld.powered_time == 10.25s
-  expect rig.mark().0 is :marked(_, _) and rig.driver.plan.nests == 999
+  expect rig.mark().0 is :marked(_, _) and rig.driver.reserved_nests() == 999
 }
 
 test "a refresh that the battery couldn't spare is looked at again every five minutes" {
@@ -214,4 +214,15 @@ test "a refresh isn't begun or retried at dawn, or after it" {
     rig.wait(pause)
     expect rig.poll() is none and rig.next_poll is none and not rig.handheld.is_powered()
   }
+}
+
+test "after a power loss, a refresh can use the shares of the nests in the log" {
+  var rig = Rig.ready()
+  for _ in 0..3 { _ = rig.mark_nest() }
+  rig.lose_power(12h)
+  rig.driver.plan.dawn = 1h
+
+  needed = (17 * 76 + 61) * 25_400 + 3600 * 400
+  shortfall = each(0, 1)
+  expect rig.poll_with(needed - shortfall) is none and rig.handheld.is_powered() == (shortfall == 0)
 }

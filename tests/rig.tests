@@ -39,9 +39,10 @@ pub fn Rig.ready() -> Rig {
   rig
 }
 
-pub fn Rig.poll(edit self) -> Outcome? {
+pub fn Rig.poll(edit self) -> Outcome? { @poll_with(@handheld.charge()) }
+
+pub fn Rig.poll_with(edit self, charge: Charge) -> Outcome? {
   now = @handheld.uptime()
-  charge = @handheld.charge()
   step = with Receiver, OrbitMemory, NestMemory = edit @handheld { @driver.poll(now, charge) }
   @next_poll = step.next_poll
   step.outcome
