@@ -27,6 +27,7 @@ pub type Quality = average.Quality
 pub type Nest = nest_log.Nest
 pub type Nests = nest_log.Nests
 pub type NotSaved = nest_log.NotSaved
+pub type NoSuchNest = nest_log.NoSuchNest
 pub type Latitude = frames.Latitude
 pub type Longitude = frames.Longitude
 pub type Satellite = frames.Satellite
@@ -125,6 +126,36 @@ pub fn Driver.press(edit self, now: Uptime) fails AlreadyMarking uses nothing {
   if @mark is not none { fail AlreadyMarking {} }
   @latest_uptime = now
   @mark = Mark.new(now)
+}
+
+// Removes a nest that was marked by mistake. Its share goes back to the reserve, so poll next.
+pub fn Driver.strike_out(edit self, number: Int) fails AlreadyMarking | NoSuchNest | NotSaved
+    uses NestMemory {
+  claim (fails AlreadyMarking) == (old self).is_marking()
+  claim identical(self, if fails { old self } else { Driver { ..old self, log: @log } })
+  claim if succeeds {
+    @nest(number) is none and @log.agrees_with(old @log, except: number)
+  }
+
+  claim terminates
+
+  if @is_marking() { fail AlreadyMarking {} }
+  @log.strike_out(number)
+}
+
+// Empties the log, and the numbering carries on. The reserve covers the whole plan again, so set
+// the plan's dawn and poll next.
+pub fn Driver.start_new_night(edit self) fails AlreadyMarking | NotSaved uses NestMemory {
+  claim (fails AlreadyMarking) == (old self).is_marking()
+  claim identical(self, if fails { old self } else { Driver { ..old self, log: @log } })
+  claim if succeeds {
+    every number: Int { @nest(number) is none }
+  }
+
+  claim terminates
+
+  if @is_marking() { fail AlreadyMarking {} }
+  @log.start_new_night()
 }
 
 // Does whatever is due. `charge` is the least that may be left in the battery. Polling early does

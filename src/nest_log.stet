@@ -20,6 +20,12 @@ NotSaved is Shown {
   }
 }
 
+pub data NoSuchNest { number: Int }
+
+NoSuchNest is Shown {
+  fn text(self) -> Text { "nest {@number} isn't in the log" }
+}
+
 pub type NestLog { journal: Journal }
 
 pub fn NestLog.restore() -> NestLog { NestLog { journal: Journal.restore() } }
@@ -71,6 +77,33 @@ pub fn NestLog.add(edit self, fix: Fix, time: Moment?) -> Int fails NotSaved {
   line = Line.of(@journal.lines_used) else fail NotSaved.log_full
   @set(line, Entry { fix, time })
   @last_number()
+}
+
+pub fn NestLog.strike_out(edit self, number: Int) fails NoSuchNest | NotSaved {
+  claim (fails NoSuchNest) == ((old self).get(number) is none)
+  claim if fails { identical(self, old self) }
+  claim if succeeds {
+    @get(number) is none and @agrees_with(old self, except: number)
+  }
+
+  claim @last_number() == (old self).last_number()
+
+  line = @line_of(number) else fail NoSuchNest { number }
+  if @journal.entries[line] is none { fail NoSuchNest { number } }
+  @set(line, none)
+}
+
+pub fn NestLog.start_new_night(edit self) fails NotSaved {
+  claim if fails { identical(self, old self) }
+  claim if succeeds {
+    every number: Int { @get(number) is none }
+  }
+
+  claim @last_number() == (old self).last_number()
+
+  earlier_nests = u32.of(@last_number()) else fail NotSaved.memory_failed
+  change = Change { earlier_nests, lines_used: 0, line: 0, entry: none }
+  if not @journal.commit(change) { fail NotSaved.memory_failed }
 }
 
 fn NestLog.set(edit self, line: Line, entry: Entry?) fails NotSaved {

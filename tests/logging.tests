@@ -1,5 +1,6 @@
-// What the log has after presses and power losses.
+// What the log has after presses, strikings out, new nights and power losses.
 
+import nestfix { AlreadyMarking, NoSuchNest }
 import random
 import ./rig { Rig, is_at }
 
@@ -37,7 +38,9 @@ test "a poor fix is a nest" {
 test "a number that's far out of range names no nest" {
   var rig = Rig.ready()
   _ = rig.mark_nest()
-  expect rig.driver.nest(each(Int.min_value(), -1, 0, 2, 101, Int.max_value())) is none
+  number = each(Int.min_value(), -1, 0, 2, 101, Int.max_value())
+  expect rig.driver.nest(number) is none
+  expect rig.strike_out(number) fails NoSuchNest { .. }
 }
 
 test "a memory of random bytes is an empty log, and one that drops writes saves nothing" (
@@ -55,9 +58,48 @@ test "a memory of random bytes is an empty log, and one that drops writes saves 
 
   rig.handheld.drops_nest_writes = true
   expect rig.mark().0 is :not_saved(fix, :memory_failed) and is_at(fix, rig.handheld.place)
+  expect rig.strike_out(1) fails :memory_failed
+  expect rig.start_new_night() fails :memory_failed
   expect rig.log() == [first] and rig.driver.reserved_nests() == 19
 
   rig.handheld.drops_nest_writes = false
   rig.lose_power(1m)
   expect rig.log() == [first] and rig.mark_nest().number == 2
+}
+
+test "numbers carry on past a striking out, a new night and power losses" {
+  var rig = Rig.ready()
+  nests = [rig.mark_nest(), rig.mark_nest(), rig.mark_nest()]
+  rig.strike_out(3)
+  expect rig.log() == nests[..2] and rig.driver.reserved_nests() == 18
+
+  rig.lose_power(1m)
+  expect rig.log() == nests[..2] and rig.mark_nest().number == 4
+  expect rig.strike_out(3) fails NoSuchNest { number: 3 }
+  expect rig.strike_out(9) fails NoSuchNest { number: 9 }
+
+  for _ in 0..each(1, 2) { rig.start_new_night() }
+  rig.lose_power(1m)
+  expect rig.log().is_empty() and rig.driver.reserved_nests() == 20
+  expect rig.strike_out(4) fails NoSuchNest { number: 4 }
+
+  rig.driver.press(rig.handheld.uptime())
+  expect rig.start_new_night() fails AlreadyMarking {}
+  expect rig.answer() is :marked(5, _)
+}
+
+test "a nest can't be struck out while a press waits" {
+  var rig = Rig.ready()
+  first = rig.mark_nest()
+  rig.driver.press(rig.handheld.uptime())
+  expect rig.strike_out(1) fails AlreadyMarking {}
+  expect rig.log() == [first]
+}
+
+test "a night holds 100 nests, counting those that were struck out" {
+  var rig = Rig.ready()
+  for _ in 0..100 { rig.strike_out(rig.mark_nest().number) }
+  if each(false, true) { rig.lose_power(1m) }
+  expect rig.mark().0 is :not_saved(fix, :log_full) and is_at(fix, rig.handheld.place)
+  expect rig.log().is_empty() and rig.driver.reserved_nests() == 20
 }

@@ -226,3 +226,16 @@ test "after a power loss, a refresh can use the shares of the nests in the log" 
   shortfall = each(0, 1)
   expect rig.poll_with(needed - shortfall) is none and rig.handheld.is_powered() == (shortfall == 0)
 }
+
+test "a refresh stops at the next poll if a striking out or a new night leaves no room for it" {
+  var rig = Rig.ready()
+  _ = rig.mark_nest()
+  rig.lose_power(12h)
+  rig.driver.plan.dawn = 1h
+
+  charge = (19 * 76 + 61) * 25_400 + 3600 * 400
+  expect rig.poll_with(charge) is none and rig.poll_with(charge) is none
+  expect rig.handheld.is_powered()
+  if each(false, true) { rig.strike_out(1) } else { rig.start_new_night() }
+  expect rig.poll_with(charge) is none and not rig.handheld.is_powered()
+}

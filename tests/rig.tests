@@ -75,6 +75,14 @@ pub fn Rig.mark_nest(edit self) -> Nest {
   Nest { number, fix, time }
 }
 
+pub fn Rig.strike_out(edit self, number: Int) {
+  with NestMemory = edit @handheld { @driver.strike_out(number) }
+}
+
+pub fn Rig.start_new_night(edit self) {
+  with NestMemory = edit @handheld { @driver.start_new_night() }
+}
+
 pub fn Rig.log(self) -> List<Nest> { @driver.nests().list() }
 
 pub fn Rig.answer(edit self) -> Outcome {
