@@ -50,16 +50,28 @@ fn expected_error_cm(positions: [Position]) -> Int {
   ((variance + variance / positions.size) / 2).isqrt()
 }
 
-// Reflected signals can scatter positions more than the receiver expects. This takes a degree of
-// longitude at its widest, so it errs high, by under 2% in Costa Rica.
+// Reflected signals can scatter positions more than the receiver expects.
 fn scatter_cm(positions: [Position], latitude: Latitude, longitude: Longitude) -> Int {
   require 1 <= positions.size <= max_positions
 
-  square = mean(positions, each => {
-    north = each.latitude - latitude
-    east = wrapped(each.longitude - longitude)
-    north * north + east * east
-  })
+  root_cm(mean(positions, each => square_of(each.latitude - latitude, each.longitude - longitude)))
+}
+
+pub fn distance_cm(a: Fix, b: Fix) -> Int {
+  root_cm(square_of(a.latitude - b.latitude, a.longitude - b.longitude))
+}
+
+// The square of an angle on the ground. This takes a degree of longitude at its widest, so it errs
+// high, by under 2% in Costa Rica.
+fn square_of(north: Int, turn: Int) -> Int {
+  require -180 * degree <= north <= 180 * degree
+
+  east = wrapped(turn)
+  north * north + east * east
+}
+
+fn root_cm(square: Int) -> Int {
+  require square >= 0
 
   cm_per_degree = 11_132_000
   square.isqrt() * cm_per_degree / degree
