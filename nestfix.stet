@@ -13,9 +13,10 @@ import ./hardware { NestMemory, OrbitMemory, Receiver, Uptime }
 import ./src/average
 import ./src/budget { longest_poll_gap }
 import ./src/frames { Report, Search, satellites_for_position }
-import ./src/mark { Mark }
+import ./src/mark { Mark, longest_mark }
 import ./src/nest_log { NestLog }
 import ./src/orbits { Orbits }
+import ./src/retake
 import ./src/schedule { Schedule, longest_refresh, satellites_wanted, shortest_rest }
 import ./src/session { Session, bytes_per_poll }
 import ./src/sky_clock { Reading, SkyClock }
@@ -28,6 +29,7 @@ pub type Nest = nest_log.Nest
 pub type Nests = nest_log.Nests
 pub type NotSaved = nest_log.NotSaved
 pub type NoSuchNest = nest_log.NoSuchNest
+pub type Verdict = retake.Verdict
 pub type Latitude = frames.Latitude
 pub type Longitude = frames.Longitude
 pub type Satellite = frames.Satellite
@@ -40,13 +42,15 @@ const poll_interval = 250ms
 // A warm start that hasn't finished by now needs satellites that only a full search can find.
 const warm_start_time = 6s
 
-// How a press ended.
+// How a press or a retake ended.
 pub type Outcome =
   | marked(Int, Fix)  // The fix is saved, as the nest with this number.
   | not_saved(Fix, NotSaved)
-  | no_sky     // Too few satellites can be heard here.
-  | timed_out  // They kept fading.
-  | no_answer  // The receiver isn't working.
+  | retaken(Fix, Verdict)
+  | no_sky         // Too few satellites can be heard here.
+  | timed_out      // They kept fading.
+  | no_answer      // The receiver isn't working.
+  | out_of_charge  // A retake no longer fits above the reserve. A press never gets this.
 
 // `next_poll` is none if there's nothing to do until the next press.
 pub data Step { outcome: Outcome?, next_poll: Uptime? }
@@ -54,7 +58,13 @@ pub data Step { outcome: Outcome?, next_poll: Uptime? }
 pub data AlreadyMarking {}
 
 AlreadyMarking is Shown {
-  fn text(self) -> Text { "the last press hasn't been answered yet" }
+  fn text(self) -> Text { "the last press or retake hasn't been answered yet" }
+}
+
+pub data LowCharge {}
+
+LowCharge is Shown {
+  fn text(self) -> Text { "the charge that's left is needed for the rest of the night" }
 }
 
 pub unique type Driver {
@@ -68,6 +78,8 @@ pub unique type Driver {
   mark: Mark? = none,
 }
   claim if @clock is some(clock) { clock.newest.read_at <= @latest_uptime }
+
+  claim if @mark?.retaken is some(number) { @log.get(number) is not none }
 
   // Every position that a press holds was measured after it, even if the stamps run 0.1% fast.
   claim if @mark is some(mark) {
@@ -89,7 +101,7 @@ pub fn Driver.new(plan: Plan) -> Driver uses Receiver, OrbitMemory, NestMemory {
   Driver { plan, orbits: Orbits.restore(), log: NestLog.restore() }
 }
 
-// Turns the receiver off, and drops any press that hasn't been answered.
+// Turns the receiver off, and drops any press or retake that hasn't been answered.
 pub fn Driver.stop(take self) uses Receiver {
   claim last Receiver.set_power(is_on) returned _ and not is_on
   claim never uses Receiver.write
@@ -97,6 +109,7 @@ pub fn Driver.stop(take self) uses Receiver {
   Receiver.set_power(false)
 }
 
+// True while a press or a retake awaits its answer.
 pub fn Driver.is_marking(self) -> Bool { @mark is not none }
 
 pub fn Driver.is_receiver_on(self) -> Bool { @session is not none }
@@ -118,7 +131,10 @@ pub fn Driver.press(edit self, now: Uptime) fails AlreadyMarking uses nothing {
 
   claim fails == (old @mark is not none)
   claim if succeeds {
-    @mark is some(mark) and mark.pressed_at == now and mark.positions().is_empty()
+    @mark is some(mark)
+      and mark.pressed_at == now
+      and mark.positions().is_empty()
+      and mark.retaken is none
   }
 
   claim if (old self).is_on_schedule() and (old self).is_prompt(now) { @is_on_schedule() }
@@ -126,6 +142,33 @@ pub fn Driver.press(edit self, now: Uptime) fails AlreadyMarking uses nothing {
   if @mark is not none { fail AlreadyMarking {} }
   @latest_uptime = now
   @mark = Mark.new(now)
+}
+
+// Begins measuring a nest afresh. Poll next, as for a press.
+pub fn Driver.retake(edit self, number: Int, now: Uptime, charge: Charge)
+    fails AlreadyMarking | NoSuchNest | LowCharge uses nothing {
+  require now >= @latest_uptime
+
+  spec is_affordable = charge
+    >= (old @plan).reserve((old @log).size(), now)
+      + 76 * (Int(old @plan.idle_microamps) + old @plan.receiver_microamps)
+
+  claim succeeds == (not (old self).is_marking() and @nest(number) is not none and is_affordable)
+  claim if fails { identical(self, old self) }
+  claim if succeeds {
+    @mark is some(mark)
+      and mark.pressed_at == now
+      and mark.positions().is_empty()
+      and mark.retaken == number
+  }
+
+  claim if (old self).is_on_schedule() and (old self).is_prompt(now) { @is_on_schedule() }
+
+  if @is_marking() { fail AlreadyMarking {} }
+  if @nest(number) is none { fail NoSuchNest { number } }
+  if not @can_spare(longest_mark + longest_poll_gap, charge, now) { fail LowCharge {} }
+  @latest_uptime = now
+  @mark = Mark.new(now, number)
 }
 
 // Removes a nest that was marked by mistake. Its share goes back to the reserve, so poll next.
@@ -191,23 +234,40 @@ pub fn Driver.poll(edit self, now: Uptime, charge: Charge) -> Step
     }
   }
 
-  // A refresh only goes on if the reserve will still be there at the next poll.
-  claim if @is_receiver_on() and not @is_marking() {
+  // A refresh or a retake only goes on if the reserve will still be there at the next poll.
+  claim if @is_receiver_on() and (not @is_marking() or @mark?.retaken is not none) {
     @plan.survives_a_second(charge, @log.size(), now)
   }
 
+  claim if result.outcome is some(:out_of_charge) { (old @mark)?.retaken is not none }
   claim if @is_receiver_on() { result.next_poll is some(next) and next <= now + 250ms }
 
   // The reserve only gives up a nest's share when a nest is marked.
   spec nests_marked = if result.outcome is some(:marked(_, _)) { 1 } else { 0 }
   claim @plan == old @plan and @log.size() == (old @log).size() + nests_marked
 
-  // Each press gets one answer, within 75 s, and a refresh ends within 60 s.
+  // The log only changes as the answer says, and by then the change has been made.
+  claim match result.outcome {
+    some(:marked(number, fix)) => number == (old @log).last_number() + 1
+      and number == @log.last_number()
+      and @nest(number)?.fix == fix
+      and @log.agrees_with(old @log, except: number)
+    some(:retaken(fix, :replaced)) => (old @mark)?.retaken is some(number)
+      and (old self).nest(number) is some(nest)
+      and retake.objection(nest.fix, fix) is none
+      and @nest(number) == Nest { ..nest, fix }
+      and @log.last_number() == (old @log).last_number()
+      and @log.agrees_with(old @log, except: number)
+    else => identical(@log, old @log)
+  }
+
+  // Each press or retake gets one answer, within 75 s, and a refresh ends within 60 s.
   claim (result.outcome is not none) == ((old self).is_marking() and not @is_marking())
   claim if @mark is some(mark) {
     (old @mark)?.pressed_at == mark.pressed_at and now < mark.pressed_at + 75s and @is_receiver_on()
   }
 
+  claim if @mark is some(mark) { mark.retaken == (old @mark)?.retaken }
   claim if @is_receiver_on() and not @is_marking() {
     started_at = old @schedule.started_at else now
     @schedule.started_at == started_at and now - started_at < 60s
@@ -235,7 +295,7 @@ pub fn Driver.poll(edit self, now: Uptime, charge: Charge) -> Step
 
   @latest_uptime = now
   @listen(now)
-  outcome = @answer(now)
+  outcome = @answer(now, charge)
 
   if @mark is some(mark) {
     @run(@search_for(mark, now), now)
@@ -298,14 +358,15 @@ fn Driver.listen(edit self, now: Uptime) {
   }
 }
 
-// Ends the press and returns its outcome, or none if there's no press or it's worth going on.
-fn Driver.answer(edit self, now: Uptime) -> Outcome? {
-  claim if result is some(:marked(_, fix) | :not_saved(fix, _)) {
+// Ends the press or retake and returns its outcome, or none if there isn't one or it's worth going
+// on.
+fn Driver.answer(edit self, now: Uptime, charge: Charge) -> Outcome? {
+  claim if result is some(:marked(_, fix) | :not_saved(fix, _) | :retaken(fix, _)) {
     old @mark is some(mark) and mark.fix() == fix
   }
 
   mark = try @mark
-  setback = @setback(mark, now)
+  setback = @setback(mark, now, charge)
   if setback is none and not mark.has_enough() { return none }
 
   // A few positions are better than none, and their quality says how far to trust them.
@@ -316,6 +377,8 @@ fn Driver.answer(edit self, now: Uptime) -> Outcome? {
   }
 
   if @session is some(session) and session.has_open_sky() { @schedule.note_open_sky() }
+  if mark.retaken is some(number) { return :retaken(fix, @log.retake(number, fix)) }
+
   number = @log.add(fix, @clock?.time_at(mark.pressed_at)) catch problem {
     return :not_saved(fix, problem)
   }
@@ -323,8 +386,13 @@ fn Driver.answer(edit self, now: Uptime) -> Outcome? {
   :marked(number, fix)
 }
 
-fn Driver.setback(self, mark: Mark, now: Uptime) -> Outcome? {
+fn Driver.setback(self, mark: Mark, now: Uptime, charge: Charge) -> Outcome? {
   if now >= mark.deadline() { return :timed_out }
+
+  // A retake fitted when it began, but the plan may have grown since, or the charge fallen faster.
+  if mark.retaken is not none and not @can_spare(longest_poll_gap, charge, now) {
+    return :out_of_charge
+  }
 
   session = try @session
   if session.is_unresponsive(now) { return :no_answer }

@@ -56,6 +56,8 @@ pub fn Handheld.uptime(self) -> Uptime {
 // This goes below 0 if the battery would have run out.
 pub fn Handheld.charge(self) -> Int { @microamp_micros.floor_div(1_000_000) }
 
+pub fn Handheld.set_charge(edit self, charge: Int) { @microamp_micros = charge * 1_000_000 }
+
 pub fn Handheld.is_powered(self) -> Bool { @chip is not none }
 
 pub fn Handheld.sleep_until(edit self, uptime: Uptime) {

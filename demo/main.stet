@@ -1,6 +1,6 @@
 // Patrols a simulated beach from dusk to dawn, and prints what the driver does.
 
-import nestfix { Driver, Fix, Outcome, Plan, milliamp_hour }
+import nestfix { Driver, Fix, Outcome, Plan, Verdict, milliamp_hour }
 import /hardware { NestMemory, OrbitMemory, Receiver, Uptime }
 import /simulator { Cover, Handheld }
 
@@ -84,10 +84,19 @@ fn describe(outcome: Outcome) -> Text {
   match outcome {
     :marked(number, fix) => "Nest {number} at {describe_fix(fix)}"
     :not_saved(fix, problem) => "Write down {describe_fix(fix)}. It isn't saved, as {problem}"
+    :retaken(fix, verdict) => "Retaken at {describe_fix(fix)}. {describe_verdict(verdict)}"
     :no_sky => "Too few satellites here. Step out from the trees"
     :timed_out => "The signals keep fading. Try again"
     :no_answer => "The receiver isn't answering"
+    :out_of_charge => "The battery can't spare this retake"
   }
+}
+
+table describe_verdict(verdict: Verdict) -> Str {
+  :too_far   => "This looks like another nest"
+  :kept      => "That's no better"
+  :not_saved => "That's better, but it couldn't be saved"
+  :replaced  => "That replaces the old fix"
 }
 
 fn describe_fix(fix: Fix) -> Text {

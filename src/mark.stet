@@ -1,4 +1,4 @@
-// Collects the positions for one press of the button.
+// Collects the positions for one press of the button, or one retake.
 
 must not panic
 
@@ -14,13 +14,18 @@ const clock_tick = 1ms
 
 const unused = Position { stamp_ms: 0, latitude: 0, longitude: 0, error_cm: 1, satellites: 4 }
 
-pub type Mark { pub readonly pressed_at: Uptime, slots: [Position; max_positions], count: Size }
-  where count <= max_positions
+pub type Mark {
+  pub readonly pressed_at: Uptime,
+  pub readonly retaken: Int?,  // The nest's number, or none if it's a new nest.
+  slots: [Position; max_positions],
+  count: Size,
+} where count <= max_positions
 
-pub fn Mark.new(pressed_at: Uptime) -> Mark {
+pub fn Mark.new(pressed_at: Uptime, retaken: Int? = none) -> Mark {
   claim result.pressed_at == pressed_at and result.positions().is_empty()
+  claim result.retaken == retaken
 
-  Mark { pressed_at, slots: [unused; max_positions], count: 0 }
+  Mark { pressed_at, retaken, slots: [unused; max_positions], count: 0 }
 }
 
 pub fn Mark.positions(self) -> [Position] { @slots[..@count] }

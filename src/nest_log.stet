@@ -5,6 +5,7 @@ must only panic explicitly
 import ./average { Fix }
 import ./journal { Journal }
 import ./records { Change, Entry, Line }
+import ./retake { Verdict }
 
 // `time` is the satellites' time at the press that marked it, or none if that wasn't known.
 pub data Nest { number: Int, fix: Fix, time: Moment? }
@@ -77,6 +78,27 @@ pub fn NestLog.add(edit self, fix: Fix, time: Moment?) -> Int fails NotSaved {
   line = Line.of(@journal.lines_used) else fail NotSaved.log_full
   @set(line, Entry { fix, time })
   @last_number()
+}
+
+// Gives a nest a fresh fix, if that's of the same nest and is better.
+pub fn NestLog.retake(edit self, number: Int, fix: Fix) -> Verdict {
+  proved require @get(number) is not none
+
+  claim result == :replaced or identical(self, old self)
+  claim (old self).get(number) is some(nest) and match retake.objection(nest.fix, fix) {
+    some(objection) => result == objection
+    none => result == :not_saved or (result == :replaced and @get(number) == Nest { ..nest, fix })
+  }
+
+  claim @agrees_with(old self, except: number)
+  claim @last_number() == (old self).last_number() and @size() == (old self).size()
+
+  line = @line_of(number) else panic("the nest is in the log")
+  saved = @journal.entries[line] else panic("the nest is in the log")
+  if retake.objection(saved.fix, fix) is some(objection) { return objection }
+
+  @set(line, Entry { ..saved, fix }) catch _ { return :not_saved }
+  :replaced
 }
 
 pub fn NestLog.strike_out(edit self, number: Int) fails NoSuchNest | NotSaved {

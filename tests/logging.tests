@@ -77,6 +77,8 @@ test "numbers carry on past a striking out, a new night and power losses" {
   expect rig.log() == nests[..2] and rig.mark_nest().number == 4
   expect rig.strike_out(3) fails NoSuchNest { number: 3 }
   expect rig.strike_out(9) fails NoSuchNest { number: 9 }
+  expect rig.retake(3) fails NoSuchNest { number: 3 }
+  expect rig.retake(9) fails NoSuchNest { number: 9 }
 
   for _ in 0..each(1, 2) { rig.start_new_night() }
   rig.lose_power(1m)

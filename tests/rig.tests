@@ -75,6 +75,23 @@ pub fn Rig.mark_nest(edit self) -> Nest {
   Nest { number, fix, time }
 }
 
+pub fn Rig.mark_fair_nest(edit self) -> Nest {
+  @handheld.cover = :palms
+  nest = @mark_nest()
+  expect nest.fix.quality == :fair
+  @handheld.cover = :open
+  nest
+}
+
+pub fn Rig.begin_retake(edit self, number: Int) {
+  @driver.retake(number, @handheld.uptime(), @handheld.charge())
+}
+
+pub fn Rig.retake(edit self, number: Int) -> Outcome {
+  @begin_retake(number)
+  @answer()
+}
+
 pub fn Rig.strike_out(edit self, number: Int) {
   with NestMemory = edit @handheld { @driver.strike_out(number) }
 }
