@@ -24,6 +24,15 @@ pub fn Rig.new(
   Rig { handheld, driver }
 }
 
+// A new driver on a handheld whose power has been off, and may be cut again as the driver starts.
+pub fn Rig.on(take handheld: Handheld, cut_after: Size? = none) -> Rig {
+  handheld.lose_power(1s)
+  if cut_after is some(bytes) { handheld.cut_power_after(bytes) }
+  plan = Plan { nests: 20, dawn: 0s, idle_microamps: simulator.idle_microamps }
+  driver = with Receiver, OrbitMemory, NestMemory = edit handheld { Driver.new(plan) }
+  Rig { handheld, driver }
+}
+
 // A rig that has fresh orbit data, and is asleep.
 pub fn Rig.warmed_up() -> Rig {
   var rig = Rig.new()
