@@ -1,12 +1,12 @@
 // Whole nights of bad luck. The simulator itself panics if expired or damaged data is loaded.
 
-import nestfix { milliamp_hour }
+import nestfix { LowCharge, Nest, milliamp_hour }
 import random
 import /simulator { Cover, idle_microamps, receiver_microamps }
 import ./rig { Rig, is_at }
 
-// This keeps its own count of the nests, and its own idea of the reserve.
-unique type Night { rig: Rig, nests_left: Int, dawn: Moment, rng: random.Rng }
+// This keeps its own list of the nests, and its own idea of the reserve.
+unique type Night { rig: Rig, planned: Int, nests: List<Nest> = [], dawn: Moment, rng: random.Rng }
 
 fn Night.new(seed: Int) -> Night {
   var rng = random.new(seed)
@@ -19,24 +19,27 @@ fn Night.new(seed: Int) -> Night {
   rig.handheld.byte_error_rate = 0.002 * F64(rng.below(3))
   rig.handheld.command_loss_rate = 0.1 * F64(rng.below(3))
   rig.handheld.torn_write_rate = 0.1 * F64(rng.below(3))
+  rig.handheld.stuck_nest_page = rng.below(20)
   rig.lateness = rng.below(3) * 370ms
 
   // A fast clock reaches dawn up to 22 s early.
   dawn = rig.handheld.time + 12h - 22s
-  Night { rig, nests_left: nests, dawn, rng }
+  Night { rig, planned: nests, dawn, rng }
 }
 
 fn reserve(nests: Int, until_dawn: Duration) -> Int {
   nests * 76 * (idle_microamps + receiver_microamps) + max(until_dawn.seconds(), 0) * idle_microamps
 }
 
+fn Night.has_reserve(self) -> Bool {
+  @rig.handheld.charge() >= reserve(max(@planned - @nests.size, 0), @dawn - @rig.handheld.time)
+}
+
 fn Night.wait(edit self, duration: Duration) {
   end = @rig.handheld.uptime() + duration
   while @rig.next_poll is some(next) and next + @rig.lateness <= end {
     @rig.handheld.sleep_until(next + @rig.lateness)
-    if @rig.handheld.is_powered() {
-      expect @rig.handheld.charge() >= reserve(@nests_left, @dawn - @rig.handheld.time)
-    }
+    if @rig.handheld.is_powered() { expect @has_reserve() }
 
     expect @rig.poll() is none
     expect @rig.handheld.is_powered() == @rig.driver.is_receiver_on()
@@ -48,17 +51,46 @@ fn Night.wait(edit self, duration: Duration) {
 // The volunteer jumps 500 m at the moment of the press, so even one earlier position would show.
 fn Night.mark(edit self) {
   @rig.handheld.place.latitude += 45_000
+  pressed_at = @rig.handheld.time
   (outcome, took) = @rig.mark()
   expect took <= 76s
   if outcome is :marked(_, fix) | :not_saved(fix, _) {
     expect is_at(fix, @rig.handheld.place) and fix.error_cm <= 1500
   }
 
-  if outcome is :marked(_, _) { @nests_left = max(@nests_left - 1, 0) }
+  if outcome is :marked(number, fix) {
+    // A noisy line may leave the time to a reading from hours ago, or to none.
+    time = @rig.driver.nest(number)?.time
+    if time is some(known) { expect pressed_at - 25s < known < pressed_at + 25s }
+    expect @nests.all(nest => nest.number < number)
+    @nests.push(Nest { number, fix, time })
+  }
+}
+
+// The volunteer is still at the last nest, unless a press has failed since.
+fn Night.retake(edit self) {
+  last = @nests.last() else return
+  @rig.begin_retake(last.number) catch LowCharge {} { return }
+  loop {
+    outcome = @rig.poll()
+    expect @has_reserve()
+    if outcome is some(:retaken(fix, :replaced)) {
+      expect is_at(fix, @rig.handheld.place)
+      @nests[@nests.size - 1].fix = fix
+    }
+
+    if outcome is not none { return }
+    @rig.handheld.sleep_until((@rig.next_poll else panic("it slept on a retake")) + @rig.lateness)
+  }
+}
+
+fn Night.strike_out(edit self) {
+  if @nests.is_empty() or @rig.handheld.is_powered() { return }
+  @rig.strike_out(@nests.remove(@rng.below(@nests.size)).number)
 }
 
 fn Night.step(edit self) {
-  match @rng.below(10) {
+  match @rng.below(13) {
     0 | 1 => @mark()
     2 => if @rig.next_poll is some(wakeup) {  // A press in the middle of the next refresh
       @wait(wakeup - @rig.handheld.uptime() + @rng.below(40_000) * 1ms)
@@ -71,8 +103,12 @@ fn Night.step(edit self) {
     5 => @rig.lose_power(if @rng.chance(0.2) { 2h } else { 1m })
     6 => @rig.handheld.pages[@rng.below(32)][@rng.below(64)] ^= u8(1) << @rng.below(8)
     7 => @wait(@rng.below(30_000) * 1ms)
+    8 | 9 => @retake()
+    10 => if @rng.chance(0.3) { @strike_out() }
     else => @wait(@rng.below(1800) * 1s)
   }
+
+  expect @rig.log() == @nests
 }
 
 test "the rules hold all night, whatever goes wrong" (seed: Int) {
