@@ -1,9 +1,11 @@
 // Times the driver on the busiest night there can be, with the receiver on for all twelve hours.
 // Its board can't allocate or panic, so this is also where that's proved of the driver.
 
-import nestfix { Driver, Plan, milliamp_hour }
+import nestfix { Driver, Outcome, Plan, milliamp_hour }
 import /hardware { NestMemory, NestPage, OrbitMemory, Receiver, Slot, Uptime }
 import /simulated/reports
+
+const charge = 1000 * milliamp_hour
 
 type Board { waiting: List<u8>, taken: Size, pages: [[u8; 64]; 32], nest_pages: [[u8; 64]; 256] }
   where taken <= waiting.size
@@ -37,19 +39,34 @@ fn start(edit board: Board, plan: Plan) -> Driver {
   with Receiver, OrbitMemory, NestMemory = edit board { Driver.new(plan) }
 }
 
-// Presses the button whenever it's free, and returns true if it got a fix.
-fn press_and_poll(edit driver: Driver, edit board: Board, now: Uptime) -> Bool {
+// Presses the button whenever it's free.
+fn press_and_poll(edit driver: Driver, edit board: Board, now: Uptime) -> Outcome? {
   require now >= driver.latest_uptime
 
   claim never allocates
   claim never panics
 
   if not driver.is_marking() { driver.press(now) }
-  step = with Receiver, OrbitMemory, NestMemory = edit board {
-    driver.poll(now, 1000 * milliamp_hour)
-  }
+  step = with Receiver, OrbitMemory, NestMemory = edit board { driver.poll(now, charge) }
 
-  step.outcome is some(:marked(_, _) | :not_saved(_, _))
+  step.outcome
+}
+
+// Retakes every tenth nest and then strikes it out, and starts a new night when the log is full.
+fn tend_log(edit driver: Driver, edit board: Board, outcome: Outcome, now: Uptime) {
+  require now >= driver.latest_uptime
+
+  claim never allocates
+  claim never panics
+
+  with NestMemory = edit board {
+    match outcome {
+      :marked(number, _) => if number % 10 == 0 { driver.retake(number, now, charge) }
+      :retaken(_, _) => if driver.nests().last() is some(nest) { driver.strike_out(nest.number) }
+      :not_saved(_, _) => driver.start_new_night()
+      :no_sky | :timed_out | :no_answer | :out_of_charge => {}
+    }
+  }
 }
 
 fn reports_at(now: Uptime, stamp_ms: u32) -> List<u8> {
@@ -76,7 +93,9 @@ fn main() {
       board.taken = 0
     }
 
-    fixes += Int(press_and_poll(edit driver, edit board, now))
+    outcome = press_and_poll(edit driver, edit board, now) else continue
+    fixes += Int(outcome is :marked(_, _) | :not_saved(_, _) | :retaken(_, _))
+    tend_log(edit driver, edit board, outcome, now)
   }
 
   Console.print("{polls} polls gave {fixes} fixes in {Clock.monotonic() - started}")

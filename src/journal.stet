@@ -98,6 +98,18 @@ pub fn Journal.commit(edit self, change: Change) -> Bool {
 
   // No page that holds part of the log is written to, so a power loss can't damage it.
   claim before NestMemory.write_nest_page(page, _) { (old @holders)[page] is none }
+  claim every page: NestPage {
+    if (old @holders)[page] is some(line) and line != change.line and change.lines_used > 0 {
+      @holders[page] == line
+    }
+  }
+
+  // It only succeeds once the change has been read back from a page, which is then held.
+  claim if result {
+    any NestMemory.read_nest_page(page) returned bytes {
+      @holders[page] == change.line and is_record_of(bytes, change, old @sequence + 1)
+    }
+  }
 
   first = @write_copy(change) else return false
   second = @write_copy(change)
@@ -132,6 +144,10 @@ fn Journal.write_copy(edit self, change: Change) -> NestPage? {
   }
 
   none
+}
+
+spec fn is_record_of(bytes: [u8; 64], change: Change, sequence: Int) -> Bool {
+  u32.of(sequence) is some(valid) and bytes == records.encode(Record { sequence: valid, change })
 }
 
 fn try_write(page: NestPage, bytes: [u8; 64]) -> Bool {

@@ -75,6 +75,9 @@ pub fn NestLog.add(edit self, fix: Fix, time: Moment?) -> Int fails NotSaved {
     @get(result) == Nest { number: result, fix, time } and @agrees_with(old self, except: result)
   }
 
+  claim if succeeds { @size() == (old self).size() + 1 }
+  claim (fails :log_full) == (old @journal.lines_used == 100)
+
   line = Line.of(@journal.lines_used) else fail NotSaved.log_full
   @set(line, Entry { fix, time })
   @last_number()

@@ -82,6 +82,8 @@ pub fn decode(page: [u8; 64]) -> Record? {
   Record { sequence: page.load_le32(sequence_at), change }
 }
 
+pub proof fn reads_back(record: Record) { claim decode(encode(record)) == record }
+
 fn decode_entry(page: [u8; 64]) -> Entry? {
   time: Moment? = match page[contents_at] {
     records.fix_alone => none
