@@ -69,13 +69,8 @@ test "a power cut at any byte of a change, and then of startup, leaves the log b
 test "so does a second cut, at any byte of the next driver's first change" {
   set_time_limit(120s)
   (first, second) = (each(Change.all), each(Change.all))
-  var tried = List<[[u8; 64]; 256]>()
   _ = cut_at_each_byte(handheld_with(3).0, first, handheld => {
-    // Many first cuts leave the very same bytes, once startup has made its copy.
-    restarted = Rig.on(handheld).handheld
-    if tried.has(restarted.nest_pages) { return }
-    tried.push(restarted.nest_pages)
-    _ = cut_at_each_byte(restarted, second, _ => {})
+    _ = cut_at_each_byte(Rig.on(handheld).handheld, second, _ => {})
   })
 }
 
