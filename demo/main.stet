@@ -1,10 +1,10 @@
-// Patrols a simulated beach from dusk to dawn, and prints what the driver does.
+// Patrols a simulated beach from dusk to dawn, and prints what the driver does, and then the log.
 
 import nestfix { Driver, Fix, Outcome, Plan, Verdict, milliamp_hour }
 import /hardware { NestMemory, OrbitMemory, Receiver, Uptime }
 import /simulator { Cover, Handheld }
 
-type Event = press | walk(Cover) | battery_falls_out
+type Event = press | retake(Int) | walk(Cover) | battery_falls_out
 
 const night = 12h
 
@@ -13,6 +13,8 @@ const diary: List<(Duration, Event)> = [
   (130m, :press),
   (170m, :walk(:palms)),
   (175m, :press),
+  (178m, :walk(:open)),
+  (179m, :retake(3)),
   (185m, :walk(:forest)),
   (190m, :press),
   (215m, :walk(:open)),
@@ -67,6 +69,11 @@ fn Patrol.handle(edit self, event: Event) {
       @driver.press(@handheld.uptime())
       @next_poll = @handheld.uptime()
     }
+    :retake(number) => {
+      @say("Retaking nest {number}")
+      @driver.retake(number, @handheld.uptime(), @handheld.charge())
+      @next_poll = @handheld.uptime()
+    }
     :walk(cover) => {
       @say("Walking into the {cover}")
       @handheld.cover = cover
@@ -107,9 +114,19 @@ fn describe_fix(fix: Fix) -> Text {
 
 fn degrees(angle: Int) -> Text { (F64(angle) / 1e7).to_fixed(6) }
 
-fn Patrol.say(self, message: Str) {
-  local = "{@handheld.time - 6h}"  // Costa Rica is six hours behind UTC.
-  Console.print("{local[11..19]}  {message}")
+fn local_time(time: Moment) -> Text {
+  local = "{time - 6h}"  // Costa Rica is six hours behind UTC.
+  local[11..19]
+}
+
+fn Patrol.say(self, message: Str) { Console.print("{local_time(@handheld.time)}  {message}") }
+
+fn Patrol.print_log(self) {
+  Console.print("\nThe night's log")
+  for nest in @driver.nests() {
+    time = nest.time.map(local_time) else "--:--:--"
+    Console.print("{time}  Nest {nest.number} at {describe_fix(nest.fix)}")
+  }
 }
 
 fn main() {
@@ -129,4 +146,6 @@ fn main() {
   patrol.say(
     "Dawn. The receiver was on for {patrol.handheld.powered_time}, and {percent}% of 30 mAh is left"
   )
+
+  patrol.print_log()
 }
