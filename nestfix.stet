@@ -79,6 +79,7 @@ pub unique type Driver {
 }
   claim if @clock is some(clock) { clock.newest.read_at <= @latest_uptime }
 
+  // A nest stays in the log while it's being retaken.
   claim if @mark?.retaken is some(number) { @log.get(number) is not none }
 
   // Every position that a press holds was measured after it, even if the stamps run 0.1% fast.
@@ -138,6 +139,7 @@ pub fn Driver.press(edit self, now: Uptime) fails AlreadyMarking uses nothing {
   }
 
   claim if (old self).is_on_schedule() and (old self).is_prompt(now) { @is_on_schedule() }
+  claim @plan == old @plan and identical(@log, old @log)
 
   if @mark is not none { fail AlreadyMarking {} }
   @latest_uptime = now
@@ -163,6 +165,7 @@ pub fn Driver.retake(edit self, number: Int, now: Uptime, charge: Charge)
   }
 
   claim if (old self).is_on_schedule() and (old self).is_prompt(now) { @is_on_schedule() }
+  claim @plan == old @plan and identical(@log, old @log)
 
   if @is_marking() { fail AlreadyMarking {} }
   if @nest(number) is none { fail NoSuchNest { number } }
@@ -176,6 +179,7 @@ pub fn Driver.strike_out(edit self, number: Int) fails AlreadyMarking | NoSuchNe
     uses NestMemory {
   claim (fails AlreadyMarking) == (old self).is_marking()
   claim identical(self, if fails { old self } else { Driver { ..old self, log: @log } })
+  claim @log.last_number() == (old @log).last_number()
   claim if succeeds {
     @nest(number) is none and @log.agrees_with(old @log, except: number)
   }
@@ -191,6 +195,7 @@ pub fn Driver.strike_out(edit self, number: Int) fails AlreadyMarking | NoSuchNe
 pub fn Driver.start_new_night(edit self) fails AlreadyMarking | NotSaved uses NestMemory {
   claim (fails AlreadyMarking) == (old self).is_marking()
   claim identical(self, if fails { old self } else { Driver { ..old self, log: @log } })
+  claim @log.last_number() == (old @log).last_number()
   claim if succeeds {
     every number: Int { @nest(number) is none }
   }
@@ -248,7 +253,8 @@ pub fn Driver.poll(edit self, now: Uptime, charge: Charge) -> Step
 
   // The log only changes as the answer says, and by then the change has been made.
   claim match result.outcome {
-    some(:marked(number, fix)) => number == (old @log).last_number() + 1
+    some(:marked(number, fix)) => (old @mark)?.retaken is none
+      and number == (old @log).last_number() + 1
       and number == @log.last_number()
       and @nest(number)?.fix == fix
       and @log.agrees_with(old @log, except: number)
@@ -358,12 +364,13 @@ fn Driver.listen(edit self, now: Uptime) {
   }
 }
 
-// Ends the press or retake and returns its outcome, or none if there isn't one or it's worth going
-// on.
+// Ends the press or retake, and returns its outcome. It's none if there's nothing to end yet.
 fn Driver.answer(edit self, now: Uptime, charge: Charge) -> Outcome? {
   claim if result is some(:marked(_, fix) | :not_saved(fix, _) | :retaken(fix, _)) {
     old @mark is some(mark) and mark.fix() == fix
   }
+
+  claim if result is some(:out_of_charge) { (old @mark)?.retaken is not none }
 
   mark = try @mark
   setback = @setback(mark, now, charge)

@@ -1,6 +1,6 @@
 // What the log has after presses, strikings out, new nights and power losses.
 
-import nestfix { AlreadyMarking, NoSuchNest }
+import nestfix { AlreadyMarking, LowCharge, NoSuchNest, NotSaved }
 import random
 import ./rig { Rig, is_at }
 
@@ -104,4 +104,12 @@ test "a night holds 100 nests, counting those that were struck out" {
   if each(false, true) { rig.lose_power(1m) }
   expect rig.mark().0 is :not_saved(fix, :log_full) and is_at(fix, rig.handheld.place)
   expect rig.log().is_empty() and rig.driver.reserved_nests() == 20
+}
+
+test "each refusal says why" {
+  expect "{AlreadyMarking {}}" == "the last press or retake hasn't been answered yet"
+  expect "{NoSuchNest { number: 9 }}" == "nest 9 isn't in the log"
+  expect "{LowCharge {}}" == "the charge that's left is needed for the rest of the night"
+  expect "{NotSaved.log_full}" == "the night's log is full"
+  expect "{NotSaved.memory_failed}" == "the memory won't take it"
 }
