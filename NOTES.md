@@ -2,7 +2,7 @@
 
 ## Open questions
 - **What if a retake stops fitting above the reserve while it runs?** The ticket gives a retake the same failures as a press, and also says that it never spends the reserve. Those clash if the program raises the plan's count, or the charge falls faster than the plan says. We keep the reserve: the retake stops at the next poll, and is judged on the positions that it has, or fails with `out_of_charge` if it has none.
-- **Is a change saved if only one page will take it?** We say so, since it would be listed after a power loss. It only happens when all the other free pages refuse it, and there are at least 54. The alternative is to undo it, and report that it isn't saved.
+- **Is a change saved if only one page will take it?** We say so, since it would be listed after a power loss. It only happens when all the other free pages refuse it, and there are at least 55. The alternative is to undo it, and report that it isn't saved.
 
 ## Rules that must always hold
 1. A nest is never given a position that was measured before its button press, or for a retake, before that began.
