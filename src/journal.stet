@@ -9,6 +9,8 @@ must only panic explicitly
 import ../hardware { NestMemory, NestPage, nest_page_count }
 import ./records { Change, Entry, Line, LineCount, Record, lines_per_night }
 
+const blank = [u8(0); 64]
+
 type Records = [Record?; nest_page_count]
 
 pub type Journal {
@@ -151,11 +153,22 @@ spec fn is_record_of(bytes: [u8; 64], change: Change, sequence: Int) -> Bool {
 }
 
 fn try_write(page: NestPage, bytes: [u8; 64]) -> Bool {
-  NestMemory.write_nest_page(page, bytes)
-  if NestMemory.read_nest_page(page) == bytes { return true }
+  // Records begin alike, so a torn write could mend a damaged one, and bring back a change that was
+  // cut short. Zeros can't.
+  if is_damaged(NestMemory.read_nest_page(page)) and not overwrite(page, blank) { return false }
+  if overwrite(page, bytes) { return true }
 
   // If it was only the read that went wrong, a change that failed would turn up at the next
   // startup.
-  NestMemory.write_nest_page(page, [0; 64])
+  NestMemory.write_nest_page(page, blank)
   false
+}
+
+fn is_damaged(bytes: [u8; 64]) -> Bool {
+  bytes.any(byte => byte != bytes[0]) and records.decode(bytes) is none
+}
+
+fn overwrite(page: NestPage, bytes: [u8; 64]) -> Bool {
+  NestMemory.write_nest_page(page, bytes)
+  NestMemory.read_nest_page(page) == bytes
 }

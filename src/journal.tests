@@ -7,6 +7,7 @@ shared type Memory {
   blind: NestPage? = none,
   misreads_all: Bool = false,
   writes_left: Size = 1_000_000,
+  bytes_per_write: Size = 64,
 }
 
 Memory is NestMemory {
@@ -17,7 +18,7 @@ Memory is NestMemory {
   fn write_nest_page(edit self, page: NestPage, bytes: [u8; 64]) {
     if @deaf == page or @writes_left == 0 { return }
     @writes_left -= 1
-    @pages[page] = bytes
+    @pages[page][..@bytes_per_write].copy_from(bytes[..@bytes_per_write])
   }
 }
 
@@ -103,6 +104,20 @@ test "a page that's out of reach for a while can't overrule what was saved meanw
   expect journal_of([]).set(2, 30)
   NestMemory.blind = none
   expect Journal.restore().errors() == [10, 20, 30]
+}
+
+test "a torn write can't bring back a change that was cut short and has decayed" {
+  var journal = journal_of([10, 20])
+  NestMemory.writes_left = 1
+  expect journal.commit(new_night)
+  NestMemory.pages[4][each(0..64)] ^= 1
+  journal = Journal.restore()
+  expect journal.errors() == [10, 20]
+
+  NestMemory.writes_left = 1
+  NestMemory.bytes_per_write = each(0..64)
+  _ = journal.set(2, 30)
+  expect Journal.restore().errors() == [10, 20]
 }
 
 test "startup gives up on missing copies once the memory refuses one" {

@@ -1,6 +1,5 @@
 // The log under power cuts and bad pages, through the whole driver.
 
-import arrays
 import nestfix { Nest }
 import random
 import /simulator { Handheld }
@@ -81,10 +80,10 @@ test "any one page of a full log can be overwritten, and nothing is lost or stop
   var rng = random.new(damage)
   for page in 0..256 {
     var handheld = full
-    handheld.nest_pages[page] = match damage {
-      0 => [0; 64]
-      1 => arrays.map([0; 64], _ => u8(rng.below(256)))
-      else => full.nest_pages[(page + 1 + rng.below(255)) % 256]
+    match damage {
+      0 => handheld.nest_pages[page] = [0; 64]
+      1 => handheld.nest_pages[page].copy_from(List.filled_by(64, _ => u8(rng.below(256))))
+      else => handheld.nest_pages[page] = full.nest_pages[(page + 1 + rng.below(255)) % 256]
     }
 
     var rig = Rig.on(handheld)
