@@ -1,14 +1,13 @@
 # Notes
 
 ## Open questions
-- **What if a retake stops fitting above the reserve while it runs?** The ticket gives a retake the same failures as a press, and also says that it never spends the reserve. Those clash if the program raises the plan's count, or the charge falls faster than the plan says. We keep the reserve: the retake stops at the next poll, and is judged on the positions that it has, or fails with `out_of_charge` if it has none.
-- **Is a change saved if only one page will take it?** We say so, since it would be listed after a power loss. It only happens when all the other free pages refuse it, and there are at least 55. The alternative is to undo it, and report that it isn't saved.
+- **What if starting over keeps the receiver on until its orbit data expires?** The ticket says that it stays on, however often a press is started over. That clashes with rule 2, since only turning it off makes it forget its data. We keep the rule: the driver turns it off and straight on again, just before the first of that data expires. We count data that it downloaded too, which would give positions just as wrong. That never happens in its first 238 s. The press keeps its positions and its deadline, but the satellites have to be found again, and a download that's under way begins again.
 
 ## Rules that must always hold
-1. A nest is never given a position that was measured before its button press, or for a retake, before that began.
+1. A nest is never given a position that was measured before its button press, or for a retake, before that began, or before either was last started over.
 2. Expired or damaged orbit data is never loaded into the receiver, and what's loaded lasts until the receiver is turned off.
 3. Neither a refresh nor a retake spends the reserve.
-4. The receiver is never left on: every press and retake is answered in a bounded time, and the power is off unless one of those or a refresh needs it.
+4. The receiver is never left on: every press and retake gets just one answer, no later than the first poll that's 75 s after it was made or last started over, and the power is off unless one of those or a refresh needs it.
 5. Nothing that the receiver sends, or that either memory holds, can crash or hang the handheld.
 6. A nest that was reported saved is never lost or altered by a power loss at any moment, even with one bad page. Only a retake, striking it out or a new night changes it.
 7. A nest's number is never given twice, even with one bad page.
@@ -21,13 +20,20 @@
 - A night holds 100 nests, counting those struck out. Beyond that, or if the memory won't take it, the answer gives the fix and says why it isn't saved.
 - A retake measures as a press does. Its fix is too far if it's over 30 m plus both errors from the old one, measured as scatter is. Otherwise it replaces the old fix if it has a higher quality, or the same quality and a smaller error, and the memory takes it. The nest keeps its number and time.
 - A retake, a striking out or a new night is refused while a press or retake awaits its answer. Otherwise a number that isn't in the log is refused, and then a retake whose 76 s don't fit above the reserve.
+- A change that only one page will take is saved.
 - A change that the memory won't take changes nothing, and one that a power loss cuts short is wholly made or not made at all.
 - A memory that holds no log is an empty log. With more than one bad page, the nests that can be read keep their numbers, and a damaged record is never shown.
 
+### Starting over
+- A press or retake can be started over any number of times until it's answered, even if its 75 s are up. With none waiting, that's refused and changes nothing.
+- It then counts as made at that moment, in every rule here. The tries that were dropped get no answer, save nothing and use no number.
+- The receiver stays on, with its satellites and downloads, unless its orbit data is about to expire. So the 5 s that a silent receiver is given don't begin again, just as for a press that joins a refresh.
+- A retake is still of the same nest, and isn't checked again for 76 s of charge.
+
 ### The reserve
 - It covers the plan's count less the nests in the log, never below none, and staying on until dawn. The driver never changes the plan.
-- A press is never refused or cut short for lack of charge, so presses can spend the reserve, even those that fail.
-- A running refresh that no longer fits above the reserve stops at the next poll.
+- A press is never refused or cut short for lack of charge, so presses can spend the reserve, even those that fail. One that's started over can spend more than its nest's 76 s.
+- A running refresh or retake that no longer fits above the reserve stops at the next poll. The retake is judged on the positions that it has, or fails with `out_of_charge` if it has none.
 
 ### Searches, time and refreshes
 - A press starts warm if four satellites have usable orbit data, and widens to a full search after 6 s.
