@@ -61,6 +61,12 @@ AlreadyMarking is Shown {
   fn text(self) -> Text { "the last press or retake hasn't been answered yet" }
 }
 
+pub data NotMarking {}
+
+NotMarking is Shown {
+  fn text(self) -> Text { "no press or retake is waiting for its answer" }
+}
+
 pub data LowCharge {}
 
 LowCharge is Shown {
@@ -172,6 +178,26 @@ pub fn Driver.retake(edit self, number: Int, now: Uptime, charge: Charge)
   if not @can_spare(longest_mark + longest_poll_gap, charge, now) { fail LowCharge {} }
   @latest_uptime = now
   @mark = Mark.new(now, number)
+}
+
+// Has the press or retake that's waiting count as made now, and drops its positions so far. The
+// receiver stays on. Poll next, as for a press.
+pub fn Driver.start_over(edit self, now: Uptime) fails NotMarking uses nothing {
+  require now >= @latest_uptime
+
+  claim succeeds == (old self).is_marking()
+  claim if fails { identical(self, old self) }
+  claim if succeeds {
+    @mark is some(mark)
+      and mark.pressed_at == now
+      and mark.positions().is_empty()
+      and mark.retaken == (old @mark)?.retaken
+      and identical(self, Driver { ..old self, latest_uptime: now, mark: @mark })
+  }
+
+  dropped = @mark else fail NotMarking {}
+  @latest_uptime = now
+  @mark = Mark.new(now, dropped.retaken)
 }
 
 // Removes a nest that was marked by mistake. Its share goes back to the reserve, so poll next.

@@ -15,8 +15,8 @@ const clock_tick = 1ms
 const unused = Position { stamp_ms: 0, latitude: 0, longitude: 0, error_cm: 1, satellites: 4 }
 
 pub type Mark {
-  pub readonly pressed_at: Uptime,
-  pub readonly retaken: Int?,  // The nest's number, or none if it's a new nest.
+  pub readonly pressed_at: Uptime,  // When it was made, or last started over.
+  pub readonly retaken: Int?,       // The nest's number, or none if it's a new nest.
   slots: [Position; max_positions],
   count: Size,
 } where count <= max_positions

@@ -101,6 +101,16 @@ pub fn Rig.retake(edit self, number: Int) -> Outcome {
   @answer()
 }
 
+pub fn Rig.begin_press(edit self) {
+  @driver.press(@handheld.uptime())
+  @next_poll = @handheld.uptime()
+}
+
+pub fn Rig.start_over(edit self) {
+  @driver.start_over(@handheld.uptime())
+  @next_poll = @handheld.uptime()
+}
+
 pub fn Rig.strike_out(edit self, number: Int) {
   with NestMemory = edit @handheld { @driver.strike_out(number) }
 }
