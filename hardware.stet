@@ -8,7 +8,8 @@ pub type Uptime = Duration where it >= 0s
 
 // The receiver's power switch and serial line. None of these may wait for the receiver to answer.
 pub port Receiver {
-  // The receiver has to be ready for commands once this has turned it on.
+  // The receiver has to be ready for commands once this has turned it on. It has to forget its data
+  // when it's turned off, even if it's turned straight on again.
   set_power(is_on: Bool)
 
   write(frame: [u8])

@@ -492,6 +492,12 @@ fn Driver.orbits_last_for(self, count: Int, now: Uptime) -> Duration {
 
 // Has the receiver on, searching, and holding all the orbit data that's known to be good.
 fn Driver.run(edit self, search: Search, now: Uptime) {
+  // Starting over can keep it on until its data expires, and it only forgets that by losing power.
+  if @session is some(running) and @clock is some(clock) and running.is_outliving_data(clock, now) {
+    Receiver.set_power(false)
+    @session = none
+  }
+
   var session = @session.take() else Session.start(now)
   if @clock is some(clock) { session.load(edit @orbits, clock.latest(now)) }
   session.ask_for(search, now)

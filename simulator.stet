@@ -34,6 +34,7 @@ pub type Handheld {
 
   pub readonly time: Moment = dusk,
   pub readonly powered_time: Duration = 0s,
+  pub readonly power_ups: Int = 0,  // How often the receiver has been turned on.
   pub readonly nest_bytes_written: Int = 0,
   bytes_until_cut: Size? = none,
   booted: Moment = dusk,
@@ -112,6 +113,7 @@ fn Handheld.run_receiver(edit self) {
 pub Handheld is Receiver {
   fn set_power(edit self, is_on: Bool) {
     if is_on and @is_powered() { panic("the receiver was turned on twice") }
+    if is_on { @power_ups += 1 }
     @chip = if is_on { Chip.new(@time, @place) } else { none }
   }
 

@@ -6,8 +6,8 @@ import ../hardware { OrbitMemory, Receiver }
 import ./frames { Orbit, Satellite, SatelliteSet, satellite_count }
 
 // The receiver keeps its data until it's turned off, so that has to outlast a press, a refresh that
-// follows it and a press that joins the refresh. Those take up to 213 s.
-const load_margin = 4m
+// follows it and a press that joins the refresh. With no start over, those take up to 213 s.
+pub const load_margin = 4m
 
 // No real data lasts longer. If some seems to, either it or our time is wrong.
 const longest_life = 4h
@@ -78,23 +78,26 @@ pub fn Orbits.lasts_for(self, count: Int, time: Moment) -> Duration {
   longest
 }
 
-// Loads the data that's good at `time` and that the receiver doesn't hold, and returns what it then
-// holds. Each frame is checked as it's sent, since it may have decayed since it was last read.
-pub fn Orbits.load(edit self, held: SatelliteSet, time: Moment) -> SatelliteSet {
-  // Expired or damaged orbit data is never loaded, nor any that could expire while the receiver
-  // holds it. `Driver.poll` claims that it's never on for four minutes.
+// What the receiver holds after a load, and when the first of the data that was sent expires.
+pub data Loaded { held: SatelliteSet, first_expiry: Moment? = none }
+
+// Loads the data that's good at `time` and that the receiver doesn't hold. Each frame is checked as
+// it's sent, since it may have decayed since it was last read.
+pub fn Orbits.load(edit self, held: SatelliteSet, time: Moment) -> Loaded {
+  // Expired or damaged orbit data is never loaded, nor any that has under four minutes left.
   claim before Receiver.write(frame) {
     is_undamaged(frame) and expiry_micros(frame) > time.micros() + 240_000_000
   }
 
-  var loaded = held
+  var loaded = Loaded { held }
   for satellite in 0..satellite_count {
     if (held & frames.only(satellite)) != 0 or @life_left(satellite, time) == 0s { continue }
     orbit = @read(satellite) else continue
     if @life_left(satellite, time) == 0s { continue }
 
     Receiver.write(orbit.frame)
-    loaded |= frames.only(satellite)
+    loaded.held |= frames.only(satellite)
+    loaded.first_expiry = min(loaded.first_expiry else orbit.expires, orbit.expires)
   }
 
   loaded

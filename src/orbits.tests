@@ -30,7 +30,7 @@ fn saved(lives: [Duration]) -> Orbits {
 
 test "a blank memory has nothing to load" {
   var orbits = Orbits.restore()
-  expect orbits.load(0, dusk) == 0
+  expect orbits.load(0, dusk).held == 0
   expect Receiver.write never called
 }
 
@@ -38,20 +38,26 @@ test "what was saved is restored, and loaded byte for byte" {
   _ = saved([1h])
   var orbits = Orbits.restore()
   expect orbits.expiry(0) == dusk + 1h and orbits.expiry(1) is none
-  expect orbits.load(0, dusk) == 1
+  expect orbits.load(0, dusk).held == 1
   expect Receiver.write.calls[0].args.frame == orbit_lasting(0, 1h).frame
 }
 
 test "data isn't loaded if it has expired, is about to, or lasts too long to be real" {
   var orbits = saved([-1s, 0s, 240s, 241s, 4h, 4h + 1s, 24h * 365 * 70])
-  expect orbits.load(0, dusk) == 0b001_1000
+  expect orbits.load(0, dusk).held == 0b001_1000
   expect Receiver.write.calls.size == 2
 }
 
 test "data that the receiver holds isn't loaded again" {
   var orbits = saved([1h, 1h])
-  expect orbits.load(0b101, dusk) == 0b111
+  expect orbits.load(0b101, dusk).held == 0b111
   expect Receiver.write.calls.size == 1
+}
+
+test "a load says when the first of the data that it sent expires" {
+  var orbits = saved([10m, 1m, 2h, 1h, 3h])
+  expect orbits.load(0b1, dusk).first_expiry == dusk + 1h
+  expect orbits.load(0b1_1101, dusk).first_expiry is none
 }
 
 test "data that decays after it's saved is forgotten" (at: u8, bit: u8) {
@@ -59,14 +65,14 @@ test "data that decays after it's saved is forgotten" (at: u8, bit: u8) {
   var page = OrbitMemory.read_page(0)
   page[at % 64] ^= u8(1) << (bit % 8)
   OrbitMemory.write_page(0, page)
-  expect orbits.load(0, dusk) == 0
+  expect orbits.load(0, dusk).held == 0
   expect orbits.expiry(0) is none
 }
 
 test "a slot that turns out to have older data, or another satellite's, isn't loaded" {
   var orbits = saved([1h])
   OrbitMemory.write_page(0, each(orbit_lasting(0, -1h), orbit_lasting(1, 1h)).frame)
-  expect orbits.load(0, dusk) == 0
+  expect orbits.load(0, dusk).held == 0
 }
 
 test "a torn write doesn't count as saved" with OrbitMemory = Memory { bytes_per_write: 40 } {

@@ -3,10 +3,11 @@
 must only panic explicitly
 
 import ../hardware { Receiver, Uptime }
+import ./budget { longest_poll_gap }
 import ./frames { Report, SatelliteSet, Search, Status, satellites_for_position }
 import ./inbox { Inbox }
-import ./orbits { Orbits }
-import ./sky_clock
+import ./orbits { Orbits, load_margin }
+import ./sky_clock { SkyClock }
 
 // A full search has found all that it can, and read the time, within 12 s.
 const sweep_time = 15s
@@ -14,11 +15,16 @@ const sweep_time = 15s
 // Reports and signals may drop out for this long before we give up on them.
 const patience = 5s
 
+// Until the receiver has been on this long, all that was loaded will outlast the next poll,
+// whatever the clock says by then. The last second is for drift.
+const safe_time = load_margin - longest_poll_gap - 1s
+
 // This is over a minute of reports. The rest wait, so that a noisy line can't hang a poll.
 pub const bytes_per_poll = 8192
 
 pub type Session {
   pub readonly powered_at: Uptime,
+  pub readonly first_expiry: Moment? = none,  // Of all the orbit data, loaded or downloaded.
   inbox: Inbox = Inbox.new(),
   is_line_clear: Bool = false,
   search: Search? = none,
@@ -72,7 +78,10 @@ pub fn Session.next_report(edit self, saved: SatelliteSet, now: Uptime) -> Repor
   report = try @inbox.next()
   match report {
     :status(status) => @note(status, saved, now)
-    :orbit(orbit) => @downloaded |= frames.only(orbit.satellite)
+    :orbit(orbit) => {
+      @downloaded |= frames.only(orbit.satellite)
+      @note_expiry(orbit.expires)
+    }
     :position(_) => {}
   }
 
@@ -104,7 +113,20 @@ pub fn Session.earliest(self, stamp_ms: u32, now: Uptime) -> Uptime? {
 }
 
 pub fn Session.load(edit self, edit orbits: Orbits, time: Moment) {
-  @held = orbits.load(@held, time)
+  loaded = orbits.load(@held, time)
+  @held = loaded.held
+  if loaded.first_expiry is some(expires) { @note_expiry(expires) }
+}
+
+fn Session.note_expiry(edit self, expires: Moment) {
+  @first_expiry = min(@first_expiry else expires, expires)
+}
+
+// True if the receiver has been on so long that some of its data could expire by the next poll.
+pub fn Session.is_outliving_data(self, clock: SkyClock, now: Uptime) -> Bool {
+  now - @powered_at >= safe_time
+    and @first_expiry is some(expires)
+    and expires <= clock.latest(now + longest_poll_gap)
 }
 
 pub fn Session.ask_for(edit self, search: Search, now: Uptime) {

@@ -114,3 +114,9 @@ test "a status whose stamp is in the future doesn't give the time" {
   Receiver.waiting = status(1h, 1s)
   expect loaded_by_poll(edit driver, 1s).is_empty()
 }
+
+test "a time from the future doesn't restart the receiver in the middle of a press" {
+  var driver = new_driver()
+  _ = mark_nest(edit driver, 0s, [0s, 5h, 0s])
+  expect Receiver.set_power.calls.map(call => call.args.is_on) == [false, true, false]
+}
