@@ -1,6 +1,6 @@
 // Whole nights of bad luck. The simulator itself panics if expired or damaged data is loaded.
 
-import nestfix { LowCharge, Nest, milliamp_hour }
+import nestfix { LowCharge, Nest, Outcome, milliamp_hour }
 import random
 import /simulator { Cover, idle_microamps, receiver_microamps }
 import ./rig { Rig, is_at }
@@ -54,6 +54,41 @@ fn Night.mark(edit self) {
   pressed_at = @rig.handheld.time
   (outcome, took) = @rig.mark()
   expect took <= 76s
+  @note_answer(outcome, pressed_at)
+}
+
+// The same goes for each start over, and the last few may come minutes after the press.
+fn Night.mark_with_start_overs(edit self) {
+  var left = if @rng.chance(0.1) { 300 } else { 1 + @rng.below(3) }
+  @rig.begin_press()
+  loop {
+    @rig.handheld.place.latitude += 45_000
+    pressed_at = @rig.handheld.time
+    patience = if left == 0 {
+      76s
+    } else {
+      @rng.below(if left > 3 { 2000 } else { 12_000 }) * 1ms
+    }
+
+    if @answer_within(patience) is some(outcome) { return @note_answer(outcome, pressed_at) }
+
+    expect left > 0
+    left -= 1
+    @rig.start_over()
+  }
+}
+
+fn Night.answer_within(edit self, patience: Duration) -> Outcome? {
+  end = @rig.handheld.uptime() + patience
+  loop {
+    if @rig.poll() is some(outcome) { return outcome }
+    next = (@rig.next_poll else panic("it slept before it answered")) + @rig.lateness
+    @rig.handheld.sleep_until(min(next, end))
+    if next > end { return none }
+  }
+}
+
+fn Night.note_answer(edit self, outcome: Outcome, pressed_at: Moment) {
   if outcome is :marked(_, fix) | :not_saved(fix, _) {
     expect is_at(fix, @rig.handheld.place) and fix.error_cm <= 1500
   }
@@ -71,6 +106,7 @@ fn Night.mark(edit self) {
 fn Night.retake(edit self) {
   last = @nests.last() else return
   @rig.begin_retake(last.number) catch LowCharge {} { return }
+  is_restless = @rng.chance(0.3)
   loop {
     outcome = @rig.poll()
     expect @has_reserve()
@@ -80,6 +116,7 @@ fn Night.retake(edit self) {
     }
 
     if outcome is not none { return }
+    if is_restless and @rng.chance(0.05) { @rig.start_over() }
     @rig.handheld.sleep_until((@rig.next_poll else panic("it slept on a retake")) + @rig.lateness)
   }
 }
@@ -90,7 +127,7 @@ fn Night.strike_out(edit self) {
 }
 
 fn Night.step(edit self) {
-  match @rng.below(13) {
+  match @rng.below(14) {
     0 | 1 => @mark()
     2 => if @rig.next_poll is some(wakeup) {  // A press in the middle of the next refresh
       @wait(wakeup - @rig.handheld.uptime() + @rng.below(40_000) * 1ms)
@@ -105,6 +142,7 @@ fn Night.step(edit self) {
     7 => @wait(@rng.below(30_000) * 1ms)
     8 | 9 => @retake()
     10 => if @rng.chance(0.3) { @strike_out() }
+    11 => @mark_with_start_overs()
     else => @wait(@rng.below(1800) * 1s)
   }
 
