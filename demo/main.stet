@@ -4,13 +4,14 @@ import nestfix { Driver, Fix, Outcome, Plan, Verdict, milliamp_hour }
 import /hardware { NestMemory, OrbitMemory, Receiver, Uptime }
 import /simulator { Cover, Handheld }
 
-type Event = press | retake(Int) | walk(Cover) | battery_falls_out
+type Event = press | start_over | retake(Int) | walk(Cover) | battery_falls_out
 
 const night = 12h
 
 const diary: List<(Duration, Event)> = [
   (50m, :press),
   (130m, :press),
+  (130m + 4s, :start_over),
   (170m, :walk(:palms)),
   (175m, :press),
   (178m, :walk(:open)),
@@ -67,6 +68,12 @@ fn Patrol.handle(edit self, event: Event) {
       @say("Button pressed")
       @handheld.place.latitude += 20_000
       @driver.press(@handheld.uptime())
+      @next_poll = @handheld.uptime()
+    }
+    :start_over => {
+      @say("The eggs are further up the beach. Starting over")
+      @handheld.place.latitude += 900
+      @driver.start_over(@handheld.uptime())
       @next_poll = @handheld.uptime()
     }
     :retake(number) => {
