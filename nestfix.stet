@@ -15,7 +15,7 @@ import ./src/budget { longest_poll_gap }
 import ./src/frames { Report, Search, satellites_for_position }
 import ./src/mark { Mark, longest_mark }
 import ./src/nest_log { NestLog }
-import ./src/orbits { Orbits }
+import ./src/orbits { Orbits, lasts_until }
 import ./src/retake
 import ./src/schedule { Schedule, longest_refresh, satellites_wanted, shortest_rest }
 import ./src/session { Session, bytes_per_poll }
@@ -84,6 +84,7 @@ pub unique type Driver {
   mark: Mark? = none,
 }
   claim if @clock is some(clock) { clock.newest.read_at <= @latest_uptime }
+  claim if @session is some(session) { session.powered_at <= @latest_uptime }
 
   // A nest stays in the log while it's being retaken.
   claim if @mark?.retaken is some(number) { @log.get(number) is not none }
@@ -245,7 +246,11 @@ pub fn Driver.poll(edit self, now: Uptime, charge: Charge) -> Step
     measured_at.micros() <= powered_at.micros() + position.stamp_ms * 999
   }
 
-  claim if @session is some(session) { session.powered_at == powered_at }
+  // The receiver is only restarted once it has been on for almost four minutes.
+  claim if @was_restarted_since(powered_at) {
+    @session?.powered_at == now and now - powered_at >= 238s
+  }
+
   claim last Driver.answer returned ending and ending == result.outcome
 
   // Only `load` sends orbit data, and it's given the latest that the time can be.
@@ -293,7 +298,7 @@ pub fn Driver.poll(edit self, now: Uptime, charge: Charge) -> Step
     else => identical(@log, old @log)
   }
 
-  // Each press or retake gets one answer, within 75 s, and a refresh ends within 60 s.
+  // A press or retake gets one answer within 75 s of its last start. A refresh ends within 60 s.
   claim (result.outcome is not none) == ((old self).is_marking() and not @is_marking())
   claim if @mark is some(mark) {
     (old @mark)?.pressed_at == mark.pressed_at and now < mark.pressed_at + 75s and @is_receiver_on()
@@ -305,9 +310,31 @@ pub fn Driver.poll(edit self, now: Uptime, charge: Charge) -> Step
     @schedule.started_at == started_at and now - started_at < 60s
   }
 
-  // While calls are prompt, the receiver is never on for as long as the data that it's given lasts.
+  // While calls are prompt and nothing is started over, the receiver is never on for as long as the
+  // data that it's given lasts. A start over stops mattering once the receiver is off.
   claim if (old self).is_on_schedule() and (old self).is_prompt(now) {
-    @is_on_schedule() and now - powered_at < 4m
+    @is_on_schedule() and now - powered_at < 4m and not @was_restarted_since(powered_at)
+  }
+
+  claim if not @is_receiver_on() { @is_on_schedule() }
+
+  // However long it's kept on, it only nears four minutes with data that outlasts the next poll.
+  claim if @session is some(session)
+      and now - session.powered_at >= 238s
+      and session.first_expiry is some(expires)
+      and @clock is some(clock) {
+    clock.latest(now + 1s) < expires
+  }
+
+  // That counts all that's loaded, and no expiry is forgotten while it stays on.
+  claim every Receiver.write(frame) returned _ {
+    frame.size == 6 or (@clock is not none and lasts_until(frame, @session?.first_expiry))
+  }
+
+  claim if old @session is some(earlier)
+      and @session is some(session)
+      and not @was_restarted_since(powered_at) {
+    session.remembers(earlier.first_expiry)
   }
 
   // Nobody is told that there's no sky before the receiver has had the 12 s that it may need to
@@ -317,7 +344,9 @@ pub fn Driver.poll(edit self, now: Uptime, charge: Charge) -> Step
   }
 
   // The real switch follows `is_receiver_on`.
-  claim if @is_receiver_on() == (old self).is_receiver_on() {
+  claim if @was_restarted_since(powered_at) {
+    Receiver.set_power.calls.map(call => call.args.is_on) == [false, true]
+  } else if @is_receiver_on() == (old self).is_receiver_on() {
     Receiver.set_power never called
   } else {
     last Receiver.set_power(is_on) returned _ and is_on == @is_receiver_on()
@@ -492,6 +521,8 @@ fn Driver.orbits_last_for(self, count: Int, now: Uptime) -> Duration {
 
 // Has the receiver on, searching, and holding all the orbit data that's known to be good.
 fn Driver.run(edit self, search: Search, now: Uptime) {
+  proved require now == @latest_uptime
+
   // Starting over can keep it on until its data expires, and it only forgets that by losing power.
   if @session is some(running) and @clock is some(clock) and running.is_outliving_data(clock, now) {
     Receiver.set_power(false)
@@ -508,12 +539,17 @@ spec fn Driver.keeps_up_with(self, reading: Reading) -> Bool {
   @clock is some(clock) and clock.keeps_up_with(reading)
 }
 
+spec fn Driver.was_restarted_since(self, powered_at: Uptime) -> Bool {
+  @session is some(session) and session.powered_at != powered_at
+}
+
 // True unless the receiver has been on for over a second since the last call.
 spec fn Driver.is_prompt(self, now: Uptime) -> Bool {
   now <= sky_clock.century and (@session is none or now <= @latest_uptime + 1s)
 }
 
-// At most, the receiver stays on for a press, then a refresh, and then a press that joins it.
+// Unless something is started over, the receiver stays on for at most a press, then a refresh, and
+// then a press that joins it.
 spec fn Driver.is_on_schedule(self) -> Bool {
   session = @session
     else return @schedule.started_at is none and (@mark?.pressed_at else 0s) <= @latest_uptime

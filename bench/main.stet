@@ -52,7 +52,8 @@ fn press_and_poll(edit driver: Driver, edit board: Board, now: Uptime) -> Outcom
   step.outcome
 }
 
-// Retakes every tenth nest and then strikes it out, and starts a new night when the log is full.
+// Retakes every tenth nest, with a start over, and then strikes it out. Starts a new night when the
+// log is full.
 fn tend_log(edit driver: Driver, edit board: Board, outcome: Outcome, now: Uptime) {
   require now >= driver.latest_uptime
 
@@ -61,7 +62,10 @@ fn tend_log(edit driver: Driver, edit board: Board, outcome: Outcome, now: Uptim
 
   with NestMemory = edit board {
     match outcome {
-      :marked(number, _) => if number % 10 == 0 { driver.retake(number, now, charge) }
+      :marked(number, _) => if number % 10 == 0 {
+        driver.retake(number, now, charge)
+        driver.start_over(now)
+      }
       :retaken(_, _) => if driver.nests().last() is some(nest) { driver.strike_out(nest.number) }
       :not_saved(_, _) => driver.start_new_night()
       :no_sky | :timed_out | :no_answer | :out_of_charge => {}

@@ -89,6 +89,9 @@ pub fn Orbits.load(edit self, held: SatelliteSet, time: Moment) -> Loaded {
     is_undamaged(frame) and expiry_micros(frame) > time.micros() + 240_000_000
   }
 
+  claim every Receiver.write(frame) returned _ { lasts_until(frame, result.first_expiry) }
+  claim if result.first_expiry is some(expires) { expires - time > 4m }
+
   var loaded = Loaded { held }
   for satellite in 0..satellite_count {
     if (held & frames.only(satellite)) != 0 or @life_left(satellite, time) == 0s { continue }
@@ -101,6 +104,10 @@ pub fn Orbits.load(edit self, held: SatelliteSet, time: Moment) -> Loaded {
   }
 
   loaded
+}
+
+pub spec fn lasts_until(frame: [u8], time: Moment?) -> Bool {
+  time is some(known) and known.micros() <= expiry_micros(frame)
 }
 
 // These two follow RECEIVER.md, and not the parser.

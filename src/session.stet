@@ -6,7 +6,7 @@ import ../hardware { Receiver, Uptime }
 import ./budget { longest_poll_gap }
 import ./frames { Report, SatelliteSet, Search, Status, satellites_for_position }
 import ./inbox { Inbox }
-import ./orbits { Orbits, load_margin }
+import ./orbits { Orbits, lasts_until, load_margin }
 import ./sky_clock { SkyClock }
 
 // A full search has found all that it can, and read the time, within 12 s.
@@ -113,6 +113,9 @@ pub fn Session.earliest(self, stamp_ms: u32, now: Uptime) -> Uptime? {
 }
 
 pub fn Session.load(edit self, edit orbits: Orbits, time: Moment) {
+  claim every Receiver.write(frame) returned _ { lasts_until(frame, @first_expiry) }
+  claim @remembers(old @first_expiry)
+
   loaded = orbits.load(@held, time)
   @held = loaded.held
   if loaded.first_expiry is some(expires) { @note_expiry(expires) }
@@ -159,3 +162,7 @@ pub fn Session.has_downloaded_all(self, now: Uptime) -> Bool {
 }
 
 pub fn Session.has_open_sky(self) -> Bool { @strong.count_ones() >= satellites_for_position }
+
+pub spec fn Session.remembers(self, expiry: Moment?) -> Bool {
+  if expiry is some(expires) { @first_expiry is some(first) and first <= expires } else { true }
+}
