@@ -27,7 +27,7 @@
 ### Starting over
 - A press or retake can be started over any number of times until it's answered, even if its 75 s are up. With none waiting, that's refused and changes nothing.
 - It then counts as made at that moment, in every rule here. The tries that were dropped get no answer, save nothing and use no number.
-- The receiver stays on, with its satellites and downloads, unless its orbit data is about to expire. So the 5 s that a silent receiver is given don't begin again, just as for a press that joins a refresh.
+- The receiver stays on, with its satellites and downloads, unless it has been on for 238 s and some of its orbit data won't last another second. So the 5 s that a silent receiver is given don't begin again, just as for a press that joins a refresh.
 - A retake is still of the same nest, and isn't checked again for 76 s of charge.
 
 ### The reserve
@@ -46,7 +46,7 @@
 - Orbit data is only usable while it has over four minutes left, and no more than four hours.
 - No clock is trusted after a power loss. Saved orbit data is loaded only once a satellite has given the time.
 - A time from the receiver is ignored if it's behind a trusted one by more than a second and 0.1% of the uptime between them. The first time after startup is trusted, and so is whichever is further behind of any two in a row that weren't ignored. After the first, a single time that's ahead only counts until the next true one.
-- Nothing checks the first time after startup. If it's too early, expired data can be loaded until two true ones come in a row, and the receiver keeps that data until it's turned off. If it's hours too late, or two in a row are, saved data looks expired and each press needs a full search, until there's a new driver.
+- Nothing checks the first time after startup. If it's too early, expired data can be loaded until two true ones come in a row, and the receiver keeps that data until it's turned off or restarted. If it's hours too late, or two in a row are, saved data looks expired and each press needs a full search, until there's a new driver.
 - A refresh is due at startup, and 18 minutes before fewer than six satellites would have usable data. None begins if the data will last until dawn, or after dawn.
 - A refresh only begins if its longest run fits above the reserve. If it doesn't, the driver looks again every five minutes, with the receiver off.
 - A refresh can't tell a download that the line has lost from a slow one, and waits for it until its 60 s are up.
