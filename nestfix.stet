@@ -387,6 +387,8 @@ fn Driver.listen(edit self, now: Uptime) {
     if (old self).keeps_up_with(known) { @keeps_up_with(known) }
   }
 
+  claim if @session is some(running) { running.remembers((old @session)?.first_expiry) }
+
   edit session = @session else return
 
   saved = @orbits.maybe_loadable(@clock?.latest(now))
