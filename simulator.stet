@@ -31,6 +31,11 @@ pub type Handheld {
   pub torn_write_rate: F64 = 0.0,  // This is for both memories.
   pub stuck_nest_page: NestPage? = none,
   pub drops_nest_writes: Bool = false,
+  pub unreadable_nest_pages: List<NestPage> = [],  // These give bad reads, but take writes.
+  pub loose_nest_pages: List<NestPage> = [],       // These give bad reads, and take no writes.
+  pub nest_writes_until_loose: Size? = none,       // Every page is loose while this is 0.
+  pub are_orbits_unreadable: Bool = false,
+  pub bad_read: [u8; 64] = [0xff; 64],
 
   pub readonly time: Moment = dusk,
   pub readonly powered_time: Duration = 0s,
@@ -131,7 +136,9 @@ pub Handheld is Receiver {
 }
 
 pub Handheld is OrbitMemory {
-  fn read_page(self, slot: Slot) -> [u8; 64] { @pages[slot] }
+  fn read_page(self, slot: Slot) -> [u8; 64] {
+    if @are_orbits_unreadable { @bad_read } else { @pages[slot] }
+  }
 
   fn write_page(edit self, slot: Slot, page: [u8; 64]) {
     size = @size_of_write()
@@ -140,10 +147,13 @@ pub Handheld is OrbitMemory {
 }
 
 pub Handheld is NestMemory {
-  fn read_nest_page(self, page: NestPage) -> [u8; 64] { @nest_pages[page] }
+  fn read_nest_page(self, page: NestPage) -> [u8; 64] {
+    if @is_loose(page) or @unreadable_nest_pages.has(page) { @bad_read } else { @nest_pages[page] }
+  }
 
   fn write_nest_page(edit self, page: NestPage, bytes: [u8; 64]) {
-    if @drops_nest_writes or @stuck_nest_page == page { return }
+    if @drops_nest_writes or @stuck_nest_page == page or @is_loose(page) { return }
+    if @nest_writes_until_loose is some(left) { @nest_writes_until_loose = left - 1 }
 
     var size = @size_of_write()
     if @bytes_until_cut is some(left) {
@@ -154,6 +164,10 @@ pub Handheld is NestMemory {
     @nest_pages[page][..size].copy_from(bytes[..size])
     @nest_bytes_written += size
   }
+}
+
+fn Handheld.is_loose(self, page: NestPage) -> Bool {
+  @nest_writes_until_loose == 0 or @loose_nest_pages.has(page)
 }
 
 fn Handheld.size_of_write(edit self) -> Size {

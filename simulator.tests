@@ -82,3 +82,30 @@ test "one page of the nest memory can refuse writes, or all of them can" {
   handheld.fill_nest_pages([0, 1, 2], 8)
   expect handheld.bytes_holding(7) == [64, 0, 64]
 }
+
+fn Handheld.first_bytes_read(edit self) -> List<u8> {
+  with NestMemory = edit self {
+    List.filled_by(3, page => NestMemory.read_nest_page(page)[0])
+  }
+}
+
+test "an unreadable page takes writes, and a loose one doesn't" {
+  var handheld = Handheld.new(0)
+  handheld.bad_read = [9; 64]
+  handheld.unreadable_nest_pages = [0]
+  handheld.loose_nest_pages = [1]
+  handheld.fill_nest_pages([0, 1, 2], 7)
+  expect handheld.bytes_holding(7) == [64, 0, 64] and handheld.first_bytes_read() == [9, 9, 7]
+
+  handheld.are_orbits_unreadable = true
+  with OrbitMemory = edit handheld { expect OrbitMemory.read_page(0) == [9; 64] }
+}
+
+test "the nest memory can come loose just after a write" {
+  var handheld = Handheld.new(0)
+  handheld.nest_writes_until_loose = 1
+  handheld.fill_nest_pages([0, 1, 2], 7)
+  expect handheld.first_bytes_read() == [0xff, 0xff, 0xff]
+  handheld.nest_writes_until_loose = none
+  expect handheld.first_bytes_read() == [7, 0xff, 0xff]
+}
