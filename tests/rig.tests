@@ -1,8 +1,10 @@
 // A driver on a simulated handheld, with the loop that a program would run.
 
 import nestfix { Driver, Fix, Nest, Outcome, Charge, Plan, milliamp_hour }
-import /hardware { NestMemory, OrbitMemory, Receiver, Uptime }
+import /hardware { NestMemory, NestPage, OrbitMemory, Receiver, Uptime, nest_page_count }
 import /simulator { Handheld, Place }
+
+pub const all_nest_pages: List<NestPage> = List.filled_by(nest_page_count, page => page)
 
 pub unique data Rig {
   handheld: Handheld,
@@ -134,6 +136,13 @@ pub fn Rig.lose_power(edit self, outage: Duration) {
   @handheld.lose_power(outage)
   @driver = with Receiver, OrbitMemory, NestMemory = edit @handheld { Driver.new(plan) }
   @next_poll = 0s
+}
+
+// Has every page of the nest memory give good reads and take writes again.
+pub fn Rig.mend_nest_memory(edit self) {
+  @handheld.unreadable_nest_pages = []
+  @handheld.loose_nest_pages = []
+  @handheld.nest_writes_until_loose = none
 }
 
 // True if the fix is within its own error of the place, on both axes.

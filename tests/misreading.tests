@@ -1,0 +1,34 @@
+// A nest memory that gives bad reads for a while.
+
+import nestfix { Nest }
+import ./rig { Rig, all_nest_pages, is_at }
+
+fn Rig.mark_nests(edit self, count: Size) -> List<Nest> { List.filled_by(count, _ => @mark_nest()) }
+
+test "presses that aren't saved, as the memory can't be read, leave the log alone" {
+  var rig = Rig.new()
+  nests = rig.mark_nests(5)
+  rig.handheld.unreadable_nest_pages = all_nest_pages
+  rig.lose_power(1m)
+  for _ in 0..3 {
+    expect rig.mark().0 is :not_saved(fix, :memory_failed) and is_at(fix, rig.handheld.place)
+  }
+
+  rig.mend_nest_memory()
+  rig.lose_power(1m)
+  expect rig.log() == nests and rig.mark_nest().number == 6
+}
+
+test "one unreadable page of a blank memory stops nothing" {
+  set_time_limit(120s)
+  var rig = Rig.new()
+  rig.handheld.unreadable_nest_pages = [each(0..256)]
+  if each(false, true) {
+    rig.handheld.loose_nest_pages = rig.handheld.unreadable_nest_pages
+  }
+
+  rig.lose_power(1m)
+  nests = rig.mark_nests(3)
+  rig.lose_power(1m)
+  expect nests.map(nest => nest.number) == [1, 2, 3] and rig.log() == nests
+}
