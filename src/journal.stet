@@ -7,9 +7,8 @@
 must only panic explicitly
 
 import ../hardware { NestMemory, NestPage, nest_page_count }
+import ./pages { main_page_count }
 import ./records { Change, Entry, Line, LineCount, Record, lines_per_night }
-
-const blank = [u8(0); 64]
 
 type Records = [Record?; nest_page_count]
 
@@ -113,6 +112,9 @@ pub fn Journal.commit(edit self, change: Change) -> Bool {
     }
   }
 
+  // To a driver that has never read the memory, every page looks free.
+  if not pages.is_readable() { return false }
+
   first = @write_copy(change) else return false
   second = @write_copy(change)
 
@@ -137,8 +139,8 @@ pub fn Journal.commit(edit self, change: Change) -> Bool {
 fn Journal.write_copy(edit self, change: Change) -> NestPage? {
   sequence = try @sequence.checked_add(1)
   bytes = records.encode(Record { sequence, change })
-  for page in 0..nest_page_count {
-    if @holders[page] is none and try_write(page, bytes) {
+  for page in 0..main_page_count {
+    if @holders[page] is none and pages.try_write(page, bytes) {
       @sequence = sequence
       @holders[page] = change.line
       return page
@@ -150,25 +152,4 @@ fn Journal.write_copy(edit self, change: Change) -> NestPage? {
 
 spec fn is_record_of(bytes: [u8; 64], change: Change, sequence: Int) -> Bool {
   u32.of(sequence) is some(valid) and bytes == records.encode(Record { sequence: valid, change })
-}
-
-fn try_write(page: NestPage, bytes: [u8; 64]) -> Bool {
-  // Records begin alike, so a torn write could mend a damaged one, and bring back a change that was
-  // cut short. Zeros can't.
-  if is_damaged(NestMemory.read_nest_page(page)) and not overwrite(page, blank) { return false }
-  if overwrite(page, bytes) { return true }
-
-  // If it was only the read that went wrong, a change that failed would turn up at the next
-  // startup.
-  NestMemory.write_nest_page(page, blank)
-  false
-}
-
-fn is_damaged(bytes: [u8; 64]) -> Bool {
-  bytes.any(byte => byte != bytes[0]) and records.decode(bytes) is none
-}
-
-fn overwrite(page: NestPage, bytes: [u8; 64]) -> Bool {
-  NestMemory.write_nest_page(page, bytes)
-  NestMemory.read_nest_page(page) == bytes
 }

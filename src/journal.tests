@@ -50,7 +50,7 @@ test "a sound log is restored as it was, without a write" {
   var journal = journal_of([10, 20, 30])
   expect journal.set(1, 21) and journal.set(2, none)
   writes = NestMemory.write_nest_page.calls.size
-  expect writes == 2 * 5 and Journal.restore() == journal and journal.errors() == [10, 21]
+  expect writes == 1 + 2 * 5 and Journal.restore() == journal and journal.errors() == [10, 21]
   expect NestMemory.write_nest_page.calls.size == writes
 }
 
@@ -126,7 +126,7 @@ test "startup gives up on missing copies once the memory refuses one" {
   NestMemory.writes_left = 0
   writes = NestMemory.write_nest_page.calls.size
   expect Journal.restore().errors().size == 100
-  expect NestMemory.write_nest_page.calls.size - writes == 2 * 156
+  expect NestMemory.write_nest_page.calls.size - writes == 2 * 108
 }
 
 test "a record with the last sequence stops changes, and isn't overtaken by a wrapped one" {

@@ -1,0 +1,53 @@
+// Reads and writes single pages of the nest memory, where a bad read can pass for a blank page.
+
+must only panic explicitly
+
+import ../hardware { NestMemory, NestPage, nest_page_count }
+import ./records
+
+// Changes are written to the pages below this. A full log needs 202 of them.
+pub const main_page_count = 208
+
+// These are only for trying the memory out. There are two in case one is bad, and they're apart
+// since an older log could have both copies of a change in any two neighbors.
+const trial_pages: [NestPage; 2] = [main_page_count, nest_page_count - 1]
+
+// A bad read may well give zeros or ones, but not this. It also begins unlike a record.
+const wiped = [u8('W'); 64]
+
+// If no page has a record, only a write can tell a blank memory from one that can't be read.
+pub fn is_readable() -> Bool {
+  claim before NestMemory.write_nest_page(page, _) { trial_pages.has(page) }
+
+  for page in 0..nest_page_count {
+    if records.decode(NestMemory.read_nest_page(page)) is not none { return true }
+  }
+
+  for page in trial_pages {
+    NestMemory.write_nest_page(page, wiped)
+    if NestMemory.read_nest_page(page)[..2] == wiped[..2] { return true }  // It may be torn.
+  }
+
+  false
+}
+
+pub fn try_write(page: NestPage, bytes: [u8; 64]) -> Bool {
+  // Records begin alike, so a torn write could mend a damaged one, and bring back a change that was
+  // cut short. A wipe can't.
+  if is_damaged(NestMemory.read_nest_page(page)) and not overwrite(page, wiped) { return false }
+  if overwrite(page, bytes) { return true }
+
+  // If it was only the read that went wrong, a change that failed would turn up at the next
+  // startup.
+  NestMemory.write_nest_page(page, wiped)
+  false
+}
+
+fn is_damaged(bytes: [u8; 64]) -> Bool {
+  bytes.any(byte => byte != bytes[0]) and records.decode(bytes) is none
+}
+
+fn overwrite(page: NestPage, bytes: [u8; 64]) -> Bool {
+  NestMemory.write_nest_page(page, bytes)
+  NestMemory.read_nest_page(page) == bytes
+}
