@@ -32,3 +32,17 @@ test "one unreadable page of a blank memory stops nothing" {
   rig.lose_power(1m)
   expect nests.map(nest => nest.number) == [1, 2, 3] and rig.log() == nests
 }
+
+test "a misread startup loses no nest, and the numbering carries on" {
+  var rig = Rig.new()
+  _ = rig.mark_nests(3)
+  rig.start_new_night()
+  nests = rig.mark_nests(5)
+
+  rig.handheld.unreadable_nest_pages = each(all_nest_pages, [0, 1, 2], [8, 9], [1, 3, 4, 5, 9])
+  rig.lose_power(1m)
+  rig.mend_nest_memory()
+  added = rig.mark_nests(2)
+  rig.lose_power(1m)
+  expect added.map(nest => nest.number) == [9, 10] and rig.log() == nests + added
+}
