@@ -2,6 +2,7 @@
 
 import nestfix { Nest }
 import random
+import /hardware { NestPage }
 import ./rig { Rig, all_nest_pages }
 
 // This keeps its own list from the driver's answers, and knows nothing of how they're saved.
@@ -58,13 +59,21 @@ fn Volunteer.strike_out(edit self, number: Int) -> Bool {
 }
 
 fn Volunteer.start_new_night(edit self) -> Bool {
+  listed = @rig.log()
   @rig.start_new_night() catch _ { return false }
+  expect listed == @nests  // Nobody can have copied out a nest that wasn't listed.
   @nests.clear()
   true
 }
 
 fn Volunteer.position_of(self, number: Int) -> Size {
   @nests.find_where(nest => nest.number == number) else panic("a nest that was gone was changed")
+}
+
+// Anything from a few of the pages to all of them.
+fn Volunteer.some_pages(edit self) -> List<NestPage> {
+  share = [0.1, 0.3, 0.6, 0.9, 1.0][@rng.below(5)]
+  all_nest_pages.filter(_ => @rng.chance(share))
 }
 
 fn Volunteer.check_after_good_startup(edit self) {
@@ -81,6 +90,18 @@ test "a memory that can't be read from startup on costs no nest, and repeats no 
   for _ in 0..2 {
     volunteer.rig.lose_power(1s)
     for _ in 0..3 { expect not volunteer.change() }
+  }
+
+  volunteer.check_after_good_startup()
+}
+
+test "nor does one that's misread during startups alone, in any of its pages" (seed: Int) {
+  var volunteer = Volunteer.new(seed)
+  for _ in 0..6 {
+    volunteer.rig.handheld.unreadable_nest_pages = volunteer.some_pages()
+    volunteer.rig.lose_power(1s)
+    volunteer.rig.mend_nest_memory()
+    for _ in 0..volunteer.rng.below(3) { expect volunteer.change() or volunteer.change() }
   }
 
   volunteer.check_after_good_startup()
