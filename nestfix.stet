@@ -205,15 +205,17 @@ pub fn Driver.start_over(edit self, now: Uptime) fails NotMarking uses nothing {
 pub fn Driver.strike_out(edit self, number: Int) fails AlreadyMarking | NoSuchNest | NotSaved
     uses NestMemory {
   claim (fails AlreadyMarking) == (old self).is_marking()
-  claim identical(self, if fails { old self } else { Driver { ..old self, log: @log } })
-  claim @log.last_number() == (old @log).last_number()
-  claim if succeeds {
-    @nest(number) is none and @log.agrees_with(old @log, except: number)
-  }
+  claim identical(self, Driver { ..old self, log: @log })
+  claim if was_log_complete() { @log.last_number() == (old @log).last_number() }
+  claim if fails and was_log_complete() { @log.is_same_as(old @log) }
+  claim if succeeds { @nest(number) is none }
+  claim if succeeds and was_log_complete() { @log.agrees_with(old @log, except: number) }
 
   claim terminates
 
   if @is_marking() { fail AlreadyMarking {} }
+  if @nest(number) is none { fail NoSuchNest { number } }
+  _ = @log.catch_up()
   @log.strike_out(number)
 }
 
@@ -221,8 +223,9 @@ pub fn Driver.strike_out(edit self, number: Int) fails AlreadyMarking | NoSuchNe
 // the plan's dawn and poll next.
 pub fn Driver.start_new_night(edit self) fails AlreadyMarking | NotSaved uses NestMemory {
   claim (fails AlreadyMarking) == (old self).is_marking()
-  claim identical(self, if fails { old self } else { Driver { ..old self, log: @log } })
-  claim @log.last_number() == (old @log).last_number()
+  claim identical(self, Driver { ..old self, log: @log })
+  claim if was_log_complete() { @log.last_number() == (old @log).last_number() }
+  claim if fails and was_log_complete() { @log.is_same_as(old @log) }
   claim if succeeds {
     every number: Int { @nest(number) is none }
   }
@@ -230,6 +233,9 @@ pub fn Driver.start_new_night(edit self) fails AlreadyMarking | NotSaved uses Ne
   claim terminates
 
   if @is_marking() { fail AlreadyMarking {} }
+
+  // Nobody can have copied out nests that have only just turned up. But one bad page stops nothing.
+  if @log.catch_up() > 1 { fail NotSaved.memory_failed }
   @log.start_new_night()
 }
 
@@ -280,14 +286,17 @@ pub fn Driver.poll(edit self, now: Uptime, charge: Charge) -> Step
 
   // The reserve only gives up a nest's share when a nest is marked.
   spec nests_marked = if result.outcome is some(:marked(_, _)) { 1 } else { 0 }
-  claim @plan == old @plan and @log.size() == (old @log).size() + nests_marked
+  claim @plan == old @plan
+  claim if was_log_complete() { @log.size() == (old @log).size() + nests_marked }
 
   // The log only changes as the answer says, and by then the change has been made.
-  claim match result.outcome {
+  claim if result.outcome is some(:marked(number, fix)) {
+    number == @log.last_number() and @nest(number)?.fix == fix
+  }
+
+  claim not was_log_complete() or match result.outcome {
     some(:marked(number, fix)) => (old @mark)?.retaken is none
       and number == (old @log).last_number() + 1
-      and number == @log.last_number()
-      and @nest(number)?.fix == fix
       and @log.agrees_with(old @log, except: number)
     some(:retaken(fix, :replaced)) => (old @mark)?.retaken is some(number)
       and (old self).nest(number) is some(nest)
@@ -295,7 +304,7 @@ pub fn Driver.poll(edit self, now: Uptime, charge: Charge) -> Step
       and @nest(number) == Nest { ..nest, fix }
       and @log.last_number() == (old @log).last_number()
       and @log.agrees_with(old @log, except: number)
-    else => identical(@log, old @log)
+    else => @log.is_same_as(old @log)
   }
 
   // A press or retake gets one answer within 75 s of its last start. A refresh ends within 60 s.
@@ -441,7 +450,11 @@ fn Driver.answer(edit self, now: Uptime, charge: Charge) -> Outcome? {
   }
 
   if @session is some(session) and session.has_open_sky() { @schedule.note_open_sky() }
-  if mark.retaken is some(number) { return :retaken(fix, @log.retake(number, fix)) }
+  _ = @log.catch_up()
+  if mark.retaken is some(number) {
+    // Catching up may show that the nest had already been removed.
+    return :retaken(fix, if @nest(number) is none { :not_saved } else { @log.retake(number, fix) })
+  }
 
   number = @log.add(fix, @clock?.time_at(mark.pressed_at)) catch problem {
     return :not_saved(fix, problem)
@@ -535,6 +548,11 @@ fn Driver.run(edit self, search: Search, now: Uptime) {
   if @clock is some(clock) { session.load(edit @orbits, clock.latest(now)) }
   session.ask_for(search, now)
   @session = session
+}
+
+// True unless this call has found that the log lacked a saved change, whose pages were misread.
+spec fn was_log_complete() -> Bool {
+  every NestLog.catch_up returned missed { missed == 0 }
 }
 
 spec fn Driver.keeps_up_with(self, reading: Reading) -> Bool {

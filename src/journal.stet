@@ -7,10 +7,8 @@
 must only panic explicitly
 
 import ../hardware { NestMemory, NestPage, nest_page_count }
-import ./pages { main_page_count }
+import ./pages { Pages, main_page_count }
 import ./records { Change, Entry, Line, LineCount, Record, lines_per_night }
-
-type Records = [Record?; nest_page_count]
 
 pub type Journal {
   pub readonly earlier_nests: u32 = 0,
@@ -18,49 +16,75 @@ pub type Journal {
   pub readonly entries: [Entry?; lines_per_night] = [none; lines_per_night],
   sequence: u32 = 0,  // That of the last copy that was written.
   holders: [Line?; nest_page_count] = [none; nest_page_count],  // This is none for a free page.
+  pages: Pages = Pages.new(),
+  is_caught_up: Bool = false,
 }
   claim every line in @lines_used..lines_per_night { @entries[line] is none }
 
-// Reads the log of the night that was last written to, and replaces any copies that are missing.
+// Reads the log, and replaces any copies that are missing.
 pub fn Journal.restore() -> Journal {
-  var found: Records = [none; nest_page_count]
-  for page in 0..nest_page_count {
-    found[page] = records.decode(NestMemory.read_nest_page(page))
-  }
-
-  last = newest(found, (_, _) => true) else return Journal {}
-  var journal = Journal {
-    earlier_nests: last.record.change.earlier_nests,
-    sequence: last.record.sequence,
-  }
-
-  // Nothing is written until every page that's needed is known.
-  var unpaired: [Change?; lines_per_night] = [none; lines_per_night]
-  for line in 0..lines_per_night { unpaired[line] = journal.restore_line(found, line) }
-  for change in unpaired {
-    if change is some(needed) and journal.write_copy(needed) is none { break }
+  var journal = Journal {}
+  _ = journal.read_free_pages()
+  for line in 0..lines_per_night {
+    only = journal.only_copy(line) else continue
+    if journal.write_copy(only.change) is none { break }
   }
 
   journal
 }
 
-// Takes up a line's latest change, and returns it if it has only one copy.
-fn Journal.restore_line(edit self, found: Records, line: Line) -> Change? {
+fn Journal.only_copy(self, line: Line) -> Record? {
+  page = try @holders.find(line)
+  if @holders[page + 1..].has(line) { none } else { @pages.record(page) }
+}
+
+// Takes up what earlier reads missed, since a page that was misread counts as free. Returns how
+// many pages had been missed, or 0 if they made no difference to the log.
+pub fn Journal.catch_up(edit self) -> Size {
+  claim if result == 0 { @has_log_of(old self) }
+
+  if @is_caught_up or not pages.is_readable() { return 0 }
+
+  listed = (@earlier_nests, @lines_used, @entries)
+  missed = @read_free_pages()
+  @is_caught_up = true
+  if listed == (@earlier_nests, @lines_used, @entries) { 0 } else { missed }
+}
+
+// Returns how many of them have a record that wasn't known.
+fn Journal.read_free_pages(edit self) -> Size {
+  var found = 0
+  for page in 0..nest_page_count {
+    if @holders[page] is none and @pages.read(page) { found += 1 }
+  }
+
+  if found > 0 { @restore_night() }
+  found
+}
+
+// Works out the log of the night that was last written to, from all the records that are known.
+fn Journal.restore_night(edit self) {
+  last = @newest((_, _) => true) else return
+  @earlier_nests = last.record.change.earlier_nests
+  @sequence = max(@sequence, last.record.sequence)
+  @entries = [none; lines_per_night]
+  @lines_used = 0
+  @holders = [none; nest_page_count]
+  for line in 0..lines_per_night { @restore_line(line) }
+}
+
+// Takes up a line's latest change, and holds its pages.
+fn Journal.restore_line(edit self, line: Line) {
   night = @earlier_nests
-  latest = try newest(found, (_, change) => sets(change, night, line))
+  latest = @newest((_, change) => sets(change, night, line)) else return
   change = latest.record.change
   @lines_used = max(@lines_used, change.lines_used)
   @entries[change.line] = change.entry
   @holders[latest.page] = line
 
   // The second copy has to be the one that we'd fall back on.
-  fallback = newest(found, (page, other) => page != latest.page and sets(other, night, line))
-  if fallback is some(second) and second.record.change == change {
-    @holders[second.page] = line
-    return none
-  }
-
-  change
+  fallback = @newest((page, other) => page != latest.page and sets(other, night, line))
+  if fallback is some(second) and second.record.change == change { @holders[second.page] = line }
 }
 
 fn sets(change: Change, night: u32, line: Line) -> Bool {
@@ -69,10 +93,10 @@ fn sets(change: Change, night: u32, line: Line) -> Bool {
 
 data Found { page: NestPage, record: Record }
 
-fn newest(found: Records, is_wanted: pure fn(NestPage, Change) -> Bool) -> Found? {
+fn Journal.newest(self, is_wanted: pure fn(NestPage, Change) -> Bool) -> Found? {
   var best: Found? = none
   for page in 0..nest_page_count {
-    record = found[page] else continue
+    record = @pages.record(page) else continue
     if best is some(other) and other.record.sequence >= record.sequence { continue }
     if is_wanted(page, record.change) { best = Found { page, record } }
   }
@@ -81,12 +105,12 @@ fn newest(found: Records, is_wanted: pure fn(NestPage, Change) -> Bool) -> Found
 }
 
 // Makes a change, and returns false if the memory won't take it. One that leaves no lines used
-// starts a new night.
+// starts a new night. Call `catch_up` before deciding what the change is.
 pub fn Journal.commit(edit self, change: Change) -> Bool {
   proved require change.lines_used == 0
     or (change.earlier_nests == @earlier_nests and change.lines_used >= @lines_used)
 
-  claim if not result { identical(self, old self) }
+  claim if not result { @has_log_of(old self) }
   claim if result {
     @earlier_nests == change.earlier_nests and @lines_used == change.lines_used
   }
@@ -112,8 +136,7 @@ pub fn Journal.commit(edit self, change: Change) -> Bool {
     }
   }
 
-  // To a driver that has never read the memory, every page looks free.
-  if not pages.is_readable() { return false }
+  if not @is_caught_up { return false }
 
   first = @write_copy(change) else return false
   second = @write_copy(change)
@@ -138,9 +161,8 @@ pub fn Journal.commit(edit self, change: Change) -> Bool {
 // it.
 fn Journal.write_copy(edit self, change: Change) -> NestPage? {
   sequence = try @sequence.checked_add(1)
-  bytes = records.encode(Record { sequence, change })
   for page in 0..main_page_count {
-    if @holders[page] is none and pages.try_write(page, bytes) {
+    if @holders[page] is none and @pages.write(page, Record { sequence, change }) {
       @sequence = sequence
       @holders[page] = change.line
       return page
@@ -152,4 +174,10 @@ fn Journal.write_copy(edit self, change: Change) -> NestPage? {
 
 spec fn is_record_of(bytes: [u8; 64], change: Change, sequence: Int) -> Bool {
   u32.of(sequence) is some(valid) and bytes == records.encode(Record { sequence: valid, change })
+}
+
+pub spec fn Journal.has_log_of(self, other: Journal) -> Bool {
+  @earlier_nests == other.earlier_nests
+    and @lines_used == other.lines_used
+    and identical(@entries, other.entries)
 }

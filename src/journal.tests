@@ -32,11 +32,19 @@ fn entry(error_cm: Int) -> Entry {
 }
 
 fn Journal.set(edit self, line: Line, error_cm: Int?) -> Bool {
+  _ = @catch_up()
   lines_used = max(@lines_used, line + 1)
   @commit(Change { earlier_nests: @earlier_nests, lines_used, line, entry: error_cm.map(entry) })
 }
 
 fn Journal.errors(self) -> List<Int> { @entries.filter_map(each => each?.fix.error_cm) }
+
+// True if a new journal has the same log, in the same pages.
+fn Journal.is_restored(self) -> Bool {
+  other = Journal.restore()
+  (@earlier_nests, @lines_used, @entries, @holders)
+    == (other.earlier_nests, other.lines_used, other.entries, other.holders)
+}
 
 fn journal_of(errors: [Int]) -> Journal {
   var journal = Journal.restore()
@@ -50,15 +58,15 @@ test "a sound log is restored as it was, without a write" {
   var journal = journal_of([10, 20, 30])
   expect journal.set(1, 21) and journal.set(2, none)
   writes = NestMemory.write_nest_page.calls.size
-  expect writes == 1 + 2 * 5 and Journal.restore() == journal and journal.errors() == [10, 21]
+  expect writes == 1 + 2 * 5 and journal.is_restored() and journal.errors() == [10, 21]
   expect NestMemory.write_nest_page.calls.size == writes
 }
 
 test "a new night frees the last one's pages, and its records don't come back" {
   var journal = journal_of([10, 20])
   expect journal.commit(new_night) and journal.holders.count(line => line is not none) == 2
-  expect Journal.restore() == journal and journal.errors().is_empty()
-  expect journal.set(0, 30) and Journal.restore() == journal and journal.errors() == [30]
+  expect journal.is_restored() and journal.errors().is_empty()
+  expect journal.set(0, 30) and journal.is_restored() and journal.errors() == [30]
 }
 
 test "a change that has one copy is given another at startup, and then survives a bad page" {
@@ -90,7 +98,7 @@ test "a change that can't be read back fails, and doesn't turn up later" {
   NestMemory.misreads_all = true
   expect not journal.set(0, none) and not journal.commit(new_night) and not journal.set(1, 20)
   NestMemory.misreads_all = false
-  expect journal.errors() == [10] and Journal.restore() == journal
+  expect journal.errors() == [10] and journal.is_restored()
 }
 
 test "a page that's out of reach for a while can't overrule what was saved meanwhile" {

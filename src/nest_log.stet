@@ -31,6 +31,14 @@ pub type NestLog { journal: Journal }
 
 pub fn NestLog.restore() -> NestLog { NestLog { journal: Journal.restore() } }
 
+// Call this before each change, which may otherwise be refused. It returns 0 if the log stays as it
+// was, or else how many pages had been misread.
+pub fn NestLog.catch_up(edit self) -> Size {
+  claim if result == 0 { @is_same_as(old self) }
+
+  @journal.catch_up()
+}
+
 // The number that was given last, on any night, or 0 if none has been.
 pub fn NestLog.last_number(self) -> Int { Int(@journal.earlier_nests) + @journal.lines_used }
 
@@ -66,7 +74,7 @@ pub fn NestLog.nests(self) -> Nests { Nests { log: self, number: @journal.earlie
 
 // Saves a new nest, and returns its number.
 pub fn NestLog.add(edit self, fix: Fix, time: Moment?) -> Int fails NotSaved {
-  claim if fails { identical(self, old self) }
+  claim if fails { @is_same_as(old self) }
   claim if succeeds {
     result == (old self).last_number() + 1 and result == @last_number()
   }
@@ -87,7 +95,7 @@ pub fn NestLog.add(edit self, fix: Fix, time: Moment?) -> Int fails NotSaved {
 pub fn NestLog.retake(edit self, number: Int, fix: Fix) -> Verdict {
   proved require @get(number) is not none
 
-  claim result == :replaced or identical(self, old self)
+  claim result == :replaced or @is_same_as(old self)
   claim (old self).get(number) is some(nest) and match retake.objection(nest.fix, fix) {
     some(objection) => result == objection
     none => result == :not_saved or (result == :replaced and @get(number) == Nest { ..nest, fix })
@@ -106,7 +114,7 @@ pub fn NestLog.retake(edit self, number: Int, fix: Fix) -> Verdict {
 
 pub fn NestLog.strike_out(edit self, number: Int) fails NoSuchNest | NotSaved {
   claim (fails NoSuchNest) == ((old self).get(number) is none)
-  claim if fails { identical(self, old self) }
+  claim if fails { @is_same_as(old self) }
   claim if succeeds {
     @get(number) is none and @agrees_with(old self, except: number)
   }
@@ -119,7 +127,7 @@ pub fn NestLog.strike_out(edit self, number: Int) fails NoSuchNest | NotSaved {
 }
 
 pub fn NestLog.start_new_night(edit self) fails NotSaved {
-  claim if fails { identical(self, old self) }
+  claim if fails { @is_same_as(old self) }
   claim if succeeds {
     every number: Int { @get(number) is none }
   }
@@ -140,3 +148,6 @@ fn NestLog.set(edit self, line: Line, entry: Entry?) fails NotSaved {
 pub spec fn NestLog.agrees_with(self, other: NestLog, except: Int) -> Bool {
   every number: Int { number == except or @get(number) == other.get(number) }
 }
+
+// They have the same nests, numbering and room, whatever each knows of the memory's pages.
+pub spec fn NestLog.is_same_as(self, other: NestLog) -> Bool { @journal.has_log_of(other.journal) }

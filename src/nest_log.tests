@@ -38,6 +38,7 @@ fn Model.apply(edit self, action: Action) -> Bool {
 }
 
 fn NestLog.apply(edit self, action: Action) -> Bool {
+  _ = @catch_up()
   match action {
     :add(fix, time) => (@add(fix, time) catch _ { return false }) == @last_number()
     :retake(nest, fix) => @retake(nest.number, fix) == :replaced
@@ -146,6 +147,7 @@ test "records that make no sense together still give a log that can be used" (
 
   with NestMemory = edit handheld {
     var log = NestLog.restore()
+    expect log.catch_up() == 0
     for nest in log.nests().list() { _ = log.retake(nest.number, fix) }
     _ = log.apply(:add(fix, none))
     expect NestLog.restore().nests().list() == log.nests().list()

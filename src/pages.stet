@@ -3,7 +3,7 @@
 must only panic explicitly
 
 import ../hardware { NestMemory, NestPage, nest_page_count }
-import ./records
+import ./records { Record }
 
 // Changes are written to the pages below this. A full log needs 202 of them.
 pub const main_page_count = 208
@@ -14,6 +14,19 @@ const trial_pages: [NestPage; 2] = [main_page_count, nest_page_count - 1]
 
 // A bad read may well give zeros or ones, but not this. It also begins unlike a record.
 const wiped = [u8('W'); 64]
+
+// The record that each page was last known to have.
+pub type Pages { known: [Record?; nest_page_count] = [none; nest_page_count] }
+
+pub fn Pages.new() -> Pages { Pages {} }
+
+pub fn Pages.record(self, page: NestPage) -> Record? { @known[page] }
+
+// Returns true if the page has a record that wasn't known. A bad read forgets nothing.
+pub fn Pages.read(edit self, page: NestPage) -> Bool {
+  record = records.decode(NestMemory.read_nest_page(page)) else return false
+  replace(edit @known[page], record) != record
+}
 
 // If no page has a record, only a write can tell a blank memory from one that can't be read.
 pub fn is_readable() -> Bool {
@@ -31,11 +44,15 @@ pub fn is_readable() -> Bool {
   false
 }
 
-pub fn try_write(page: NestPage, bytes: [u8; 64]) -> Bool {
+// Returns true once the record has been read back.
+pub fn Pages.write(edit self, page: NestPage, record: Record) -> Bool {
   // Records begin alike, so a torn write could mend a damaged one, and bring back a change that was
   // cut short. A wipe can't.
   if is_damaged(NestMemory.read_nest_page(page)) and not overwrite(page, wiped) { return false }
-  if overwrite(page, bytes) { return true }
+  if overwrite(page, records.encode(record)) {
+    @known[page] = record
+    return true
+  }
 
   // If it was only the read that went wrong, a change that failed would turn up at the next
   // startup.
