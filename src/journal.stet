@@ -7,7 +7,7 @@
 must only panic explicitly
 
 import ../hardware { NestMemory, NestPage, nest_page_count }
-import ./pages { Pages, main_page_count }
+import ./pages { Area, Pages }
 import ./records { Change, Entry, Line, LineCount, Record, lines_per_night }
 
 pub type Journal {
@@ -23,11 +23,14 @@ pub type Journal {
 
 // Reads the log, and replaces any copies that are missing.
 pub fn Journal.restore() -> Journal {
+  // Whatever it misreads, it can't damage a page that a change was saved in.
+  claim before NestMemory.write_nest_page(page, _) { page >= Area.main.end }
+
   var journal = Journal {}
   _ = journal.read_free_pages()
   for line in 0..lines_per_night {
     only = journal.only_copy(line) else continue
-    if journal.write_copy(only.change) is none { break }
+    if journal.write_copy(only.change, :spare, only.sequence) is none { break }
   }
 
   journal
@@ -48,7 +51,17 @@ pub fn Journal.catch_up(edit self) -> Size {
   listed = (@earlier_nests, @lines_used, @entries)
   missed = @read_free_pages()
   @is_caught_up = true
+  @empty_spare_area()
   if listed == (@earlier_nests, @lines_used, @entries) { 0 } else { missed }
+}
+
+fn Journal.empty_spare_area(edit self) {
+  for page in Area.main.end..nest_page_count {
+    if @holders[page] is none { continue }
+    record = @pages.record(page) else continue
+    if @write_copy(record.change, :main, record.sequence) is none { return }
+    @holders[page] = none
+  }
 }
 
 // Returns how many of them have a record that wasn't known.
@@ -122,7 +135,10 @@ pub fn Journal.commit(edit self, change: Change) -> Bool {
   }
 
   // No page that holds part of the log is written to, so a power loss can't damage it.
-  claim before NestMemory.write_nest_page(page, _) { (old @holders)[page] is none }
+  claim before NestMemory.write_nest_page(page, _) {
+    (old @holders)[page] is none and page < Area.main.end
+  }
+
   claim every page: NestPage {
     if (old @holders)[page] is some(line) and line != change.line and change.lines_used > 0 {
       @holders[page] == line
@@ -138,8 +154,8 @@ pub fn Journal.commit(edit self, change: Change) -> Bool {
 
   if not @is_caught_up { return false }
 
-  first = @write_copy(change) else return false
-  second = @write_copy(change)
+  first = @write_copy(change, :main) else return false
+  second = @write_copy(change, :main)
 
   is_new_night = change.lines_used == 0
   for page in 0..nest_page_count {
@@ -156,14 +172,20 @@ pub fn Journal.commit(edit self, change: Change) -> Bool {
 
 // Writes a change to the first free page that will take it, and returns that page.
 //
-// Each copy has a sequence of its own. Suppose that a change was cut short, and that its one page
-// was misread at startup. If that page reads again later, the next change's second copy outranks
-// it.
-fn Journal.write_copy(edit self, change: Change) -> NestPage? {
-  sequence = try @sequence.checked_add(1)
-  for page in 0..main_page_count {
+// Each copy of a new change has a sequence of its own. Suppose that a change was cut short, and
+// that its one page was misread at startup. If that page reads again later, the next change's
+// second copy outranks it. But a further copy of an old change keeps its `old_sequence`, so that it
+// can't outrank a later one that was misread.
+fn Journal.write_copy(
+  edit self,
+  change: Change,
+  area: Area,
+  old_sequence: u32? = none,
+) -> NestPage? {
+  sequence = try (old_sequence else @sequence.checked_add(1))
+  for page in area.first..area.end {
     if @holders[page] is none and @pages.write(page, Record { sequence, change }) {
-      @sequence = sequence
+      @sequence = max(@sequence, sequence)
       @holders[page] = change.line
       return page
     }

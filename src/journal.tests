@@ -134,11 +134,33 @@ test "startup gives up on missing copies once the memory refuses one" {
   NestMemory.writes_left = 0
   writes = NestMemory.write_nest_page.calls.size
   expect Journal.restore().errors().size == 100
-  expect NestMemory.write_nest_page.calls.size - writes == 2 * 108
+  expect NestMemory.write_nest_page.calls.size - writes == 2 * 46
 }
 
 test "a record with the last sequence stops changes, and isn't overtaken by a wrapped one" {
   NestMemory.pages[7] = records.encode(Record { sequence: u32.max_value(), change: new_night })
   var journal = Journal.restore()
   expect not journal.set(0, 10) and journal.earlier_nests == 2
+}
+
+test "a change frees the spare pages, so startups can go on replacing copies" {
+  var journal = journal_of(List.filled(100, 10))
+  for page in 0..256 {
+    NestMemory.pages[page] = [0xff; 64]
+    journal = Journal.restore()
+    if page % 20 == 0 { expect journal.set(99, 10) }
+    expect journal.errors().size == 100 and journal.holders.count(line => line is not none) == 200
+  }
+}
+
+test "an older log opens from any pages, and survives a memory that can't be read" {
+  page = each(0..255)
+  change = Change { earlier_nests: 0, lines_used: 1, line: 0, entry: entry(10) }
+  NestMemory.pages[page] = records.encode(Record { sequence: 1, change })
+  NestMemory.pages[page + 1] = records.encode(Record { sequence: 2, change })
+
+  NestMemory.misreads_all = true
+  expect not journal_of([]).set(0, 99)
+  NestMemory.misreads_all = false
+  expect journal_of([]).set(1, 20) and Journal.restore().errors() == [10, 20]
 }

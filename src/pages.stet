@@ -5,12 +5,16 @@ must only panic explicitly
 import ../hardware { NestMemory, NestPage, nest_page_count }
 import ./records { Record }
 
-// Changes are written to the pages below this. A full log needs 202 of them.
-pub const main_page_count = 208
+// Changes go in the main area, where a full log needs 202 pages. A startup may have misread any
+// page, so it only writes to the spare area, which holds copies until the next change.
+pub table Area | first: NestPage | end: NestPage {
+  main         | 0               | 208
+  spare        | 209             | 255
+}
 
 // These are only for trying the memory out. There are two in case one is bad, and they're apart
 // since an older log could have both copies of a change in any two neighbors.
-const trial_pages: [NestPage; 2] = [main_page_count, nest_page_count - 1]
+const trial_pages: [NestPage; 2] = [208, 255]
 
 // A bad read may well give zeros or ones, but not this. It also begins unlike a record.
 const wiped = [u8('W'); 64]
