@@ -46,3 +46,26 @@ test "a misread startup loses no nest, and the numbering carries on" {
   rig.lose_power(1m)
   expect added.map(nest => nest.number) == [9, 10] and rig.log() == nests + added
 }
+
+test "a press isn't saved while a new night's two pages are loose, and uses no number" {
+  var rig = Rig.new()
+  _ = rig.mark_nests(3)
+  earlier = rig.handheld.nest_pages
+  rig.start_new_night()
+  written = all_nest_pages.filter(page => rig.handheld.nest_pages[page] != earlier[page])
+  expect written.size == 2
+
+  rig.handheld.loose_nest_pages = written
+  rig.lose_power(1m)
+  expect rig.mark().0 is :not_saved(_, :memory_failed)
+
+  rig.mend_nest_memory()
+  if each(false, true) {
+    rig.lose_power(1m)
+    expect rig.log().is_empty()
+  }
+
+  nest = rig.mark_nest()
+  rig.lose_power(1m)
+  expect nest.number == 4 and rig.log() == [nest]
+}
