@@ -106,3 +106,14 @@ test "nor does one that's misread during startups alone, in any of its pages" (s
 
   volunteer.check_after_good_startup()
 }
+
+test "nor do pages that are loose from startup on, and come back after some presses" (seed: Int) {
+  var volunteer = Volunteer.new(seed)
+  volunteer.rig.handheld.loose_nest_pages = volunteer.some_pages()
+  volunteer.rig.lose_power(1s)
+  for _ in 0..=volunteer.rng.below(3) { _ = volunteer.mark() }
+
+  volunteer.rig.mend_nest_memory()
+  for _ in 0..volunteer.rng.below(3) { expect volunteer.mark() or volunteer.mark() }
+  volunteer.check_after_good_startup()
+}
