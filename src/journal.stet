@@ -14,10 +14,10 @@ pub type Journal {
   pub readonly earlier_nests: u32 = 0,
   pub readonly lines_used: LineCount = 0,
   pub readonly entries: [Entry?; lines_per_night] = [none; lines_per_night],
-  sequence: u32 = 0,  // That of the last copy that was written.
+  sequence: u32 = 0,  // The highest that was read or tried.
   holders: [Line?; nest_page_count] = [none; nest_page_count],  // This is none for a free page.
   pages: Pages = Pages.new(),
-  is_caught_up: Bool = false,
+  is_caught_up: Bool = false,  // This lasts until a page fails.
 }
   claim every line in @lines_used..lines_per_night { @entries[line] is none }
 
@@ -50,8 +50,8 @@ pub fn Journal.catch_up(edit self) -> Size {
 
   listed = (@earlier_nests, @lines_used, @entries)
   missed = @read_free_pages()
-  @is_caught_up = true
   @empty_spare_area()
+  @is_caught_up = true
   if listed == (@earlier_nests, @lines_used, @entries) { 0 } else { missed }
 }
 
@@ -148,7 +148,11 @@ pub fn Journal.commit(edit self, change: Change) -> Bool {
   // It only succeeds once the change has been read back from a page, which is then held.
   claim if result {
     any NestMemory.read_nest_page(page) returned bytes {
-      @holders[page] == change.line and is_record_of(bytes, change, old @sequence + 1)
+      @holders[page] == change.line
+        and @pages.record(page) is some(record)
+        and bytes == records.encode(record)
+        and record.change == change
+        and record.sequence > old @sequence
     }
   }
 
@@ -172,30 +176,38 @@ pub fn Journal.commit(edit self, change: Change) -> Bool {
 
 // Writes a change to the first free page that will take it, and returns that page.
 //
-// Each copy of a new change has a sequence of its own. Suppose that a change was cut short, and
-// that its one page was misread at startup. If that page reads again later, the next change's
-// second copy outranks it. But a further copy of an old change keeps its `old_sequence`, so that it
-// can't outrank a later one that was misread.
+// If the newest changes were misread, their pages are the first that look free. So it gives up at
+// the second page that's unknown, where going on could give a number twice.
+//
+// Each try at a new change has a sequence of its own, so it outranks a change that was cut short in
+// a page that it passed over. But a further copy of an old change keeps its `old_sequence`, so that
+// it can't outrank a later one that was misread.
 fn Journal.write_copy(
   edit self,
   change: Change,
   area: Area,
   old_sequence: u32? = none,
 ) -> NestPage? {
-  sequence = try (old_sequence else @sequence.checked_add(1))
+  var has_passed_unknown = false
   for page in area.first..area.end {
-    if @holders[page] is none and @pages.write(page, Record { sequence, change }) {
-      @sequence = max(@sequence, sequence)
+    if @holders[page] is not none { continue }
+
+    sequence = try (old_sequence else @sequence.checked_add(1))
+    @sequence = max(@sequence, sequence)
+    attempt = @pages.write(page, Record { sequence, change })
+    if attempt is :read_back {
       @holders[page] = change.line
       return page
+    }
+
+    @is_caught_up = false
+    if attempt is :unknown {
+      if has_passed_unknown { break }
+      has_passed_unknown = true
     }
   }
 
   none
-}
-
-spec fn is_record_of(bytes: [u8; 64], change: Change, sequence: Int) -> Bool {
-  u32.of(sequence) is some(valid) and bytes == records.encode(Record { sequence: valid, change })
 }
 
 pub spec fn Journal.has_log_of(self, other: Journal) -> Bool {

@@ -6,12 +6,18 @@ shared type Memory {
   deaf: NestPage? = none,
   blind: NestPage? = none,
   misreads_all: Bool = false,
+  bad_reads_left: Size = 0,
   writes_left: Size = 1_000_000,
   bytes_per_write: Size = 64,
 }
 
 Memory is NestMemory {
-  fn read_nest_page(self, page: NestPage) -> [u8; 64] {
+  fn read_nest_page(edit self, page: NestPage) -> [u8; 64] {
+    if @bad_reads_left > 0 {
+      @bad_reads_left -= 1
+      return [0xff; 64]
+    }
+
     if @misreads_all or @blind == page { [0; 64] } else { @pages[page] }
   }
 
@@ -134,7 +140,7 @@ test "startup gives up on missing copies once the memory refuses one" {
   NestMemory.writes_left = 0
   writes = NestMemory.write_nest_page.calls.size
   expect Journal.restore().errors().size == 100
-  expect NestMemory.write_nest_page.calls.size - writes == 2 * 46
+  expect NestMemory.write_nest_page.calls.size - writes == 2 * 2
 }
 
 test "a record with the last sequence stops changes, and isn't overtaken by a wrapped one" {
@@ -163,4 +169,22 @@ test "an older log opens from any pages, and survives a memory that can't be rea
   expect not journal_of([]).set(0, 99)
   NestMemory.misreads_all = false
   expect journal_of([]).set(1, 20) and Journal.restore().errors() == [10, 20]
+}
+
+test "a memory that can't be read at startup loses nothing, whichever read is its first good one" {
+  _ = journal_of([10, 20, 30])
+  NestMemory.bad_reads_left = each(0..520)
+  var journal = Journal.restore()
+  _ = journal.catch_up()
+  is_saved = journal.commit(Change { earlier_nests: 0, lines_used: 4, line: 3, entry: entry(40) })
+
+  expect is_saved == (journal.errors() == [10, 20, 30, 40])
+  NestMemory.bad_reads_left = 0
+  expect Journal.restore().errors() == if is_saved { [10, 20, 30, 40] } else { [10, 20, 30] }
+}
+
+test "a sound memory is only read again for the first change" {
+  var journal = journal_of([10])
+  reads = NestMemory.read_nest_page.calls.size
+  expect journal.set(1, 20) and NestMemory.read_nest_page.calls.size - reads == 4
 }

@@ -48,21 +48,33 @@ pub fn is_readable() -> Bool {
   false
 }
 
-// Returns true once the record has been read back.
-pub fn Pages.write(edit self, page: NestPage, record: Record) -> Bool {
+pub type Attempt =
+  | read_back
+  | refused  // The page can be read, but the write was torn or lost.
+  | unknown  // The page may have held part of the log that we've never seen.
+
+pub fn Pages.write(edit self, page: NestPage, record: Record) -> Attempt {
+  earlier = NestMemory.read_nest_page(page)
+  if records.decode(earlier) is some(other) and other != @known[page] { return :unknown }
+
   // Records begin alike, so a torn write could mend a damaged one, and bring back a change that was
   // cut short. A wipe can't.
-  if is_damaged(NestMemory.read_nest_page(page)) and not overwrite(page, wiped) { return false }
-  if overwrite(page, records.encode(record)) {
-    @known[page] = record
-    return true
+  if not is_damaged(earlier) or overwrite(page, wiped) {
+    if overwrite(page, records.encode(record)) {
+      @known[page] = record
+      return :read_back
+    }
+
+    // If it was only the read that went wrong, a change that failed would turn up at the next
+    // startup.
+    NestMemory.write_nest_page(page, wiped)
   }
 
-  // If it was only the read that went wrong, a change that failed would turn up at the next
-  // startup.
-  NestMemory.write_nest_page(page, wiped)
-  false
+  if shows_a_write(NestMemory.read_nest_page(page)) { :refused } else { :unknown }
 }
+
+// Even a torn write leaves its first byte.
+fn shows_a_write(bytes: [u8; 64]) -> Bool { bytes[0] == wiped[0] or bytes[0] == records.first_byte }
 
 fn is_damaged(bytes: [u8; 64]) -> Bool {
   bytes.any(byte => byte != bytes[0]) and records.decode(bytes) is none
