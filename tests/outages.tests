@@ -117,3 +117,26 @@ test "nor do pages that are loose from startup on, and come back after some pres
   for _ in 0..volunteer.rng.below(3) { expect volunteer.mark() or volunteer.mark() }
   volunteer.check_after_good_startup()
 }
+
+test "no refused change takes effect once the driver has been polled with a working memory" (
+  seed: Int,
+) {
+  var volunteer = Volunteer.new(seed)
+  for _ in 0..4 {
+    for _ in 0..=volunteer.rng.below(4) {
+      match volunteer.rng.below(4) {
+        0 => volunteer.rig.mend_nest_memory()
+        1 => volunteer.rig.handheld.unreadable_nest_pages = volunteer.some_pages()
+        else => volunteer.rig.handheld.nest_writes_until_loose = volunteer.rng.below(5)
+      }
+
+      _ = volunteer.change()
+      expect volunteer.rig.log() == volunteer.nests
+    }
+
+    volunteer.rig.mend_nest_memory()
+    if volunteer.rng.chance(0.3) { volunteer.rig.begin_press() }
+    expect volunteer.rig.poll() is none
+    volunteer.check_after_good_startup()
+  }
+}
