@@ -364,6 +364,7 @@ pub fn Driver.poll(edit self, now: Uptime, charge: Charge) -> Step
   claim terminates
 
   @latest_uptime = now
+  @log.undo_refused()
   @listen(now)
   outcome = @answer(now, charge)
 

@@ -160,6 +160,7 @@ pub fn Journal.commit(edit self, change: Change) -> Bool {
 
   first = @write_copy(change, :main) else return false
   second = @write_copy(change, :main)
+  if second is none { @pages.allow_strays(change) }
 
   is_new_night = change.lines_used == 0
   for page in 0..nest_page_count {
@@ -173,6 +174,9 @@ pub fn Journal.commit(edit self, change: Change) -> Bool {
   @entries[change.line] = change.entry
   true
 }
+
+// Wipes what may be left of any change that was refused, which a new driver would take for saved.
+pub fn Journal.undo_refused(edit self) { @pages.wipe_strays() }
 
 // Writes a change to the first free page that will take it, and returns that page.
 //
@@ -197,6 +201,7 @@ fn Journal.write_copy(
     attempt = @pages.write(page, Record { sequence, change })
     if attempt is :read_back {
       @holders[page] = change.line
+      @pages.allow_strays(change)
       return page
     }
 

@@ -39,6 +39,8 @@ pub fn NestLog.catch_up(edit self) -> Size {
   @journal.catch_up()
 }
 
+pub fn NestLog.undo_refused(edit self) { @journal.undo_refused() }
+
 // The number that was given last, on any night, or 0 if none has been.
 pub fn NestLog.last_number(self) -> Int { Int(@journal.earlier_nests) + @journal.lines_used }
 

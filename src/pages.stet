@@ -3,7 +3,7 @@
 must only panic explicitly
 
 import ../hardware { NestMemory, NestPage, nest_page_count }
-import ./records { Record }
+import ./records { Change, Record }
 
 // Changes go in the main area, where a full log needs 202 pages. A startup may have misread any
 // page, so it only writes to the spare area, which holds copies until the next change.
@@ -19,17 +19,33 @@ const trial_pages: [NestPage; 2] = [208, 255]
 // A bad read may well give zeros or ones, but not this. It also begins unlike a record.
 const wiped = [u8('W'); 64]
 
-// The record that each page was last known to have.
-pub type Pages { known: [Record?; nest_page_count] = [none; nest_page_count] }
+type Contents =
+  | no_record
+  | known(Record)
+  | stray(Record)  // Its write wasn't read back, but may have got through.
+
+// What each page was last known to have.
+pub type Pages {
+  contents: [Contents; nest_page_count] = [:no_record; nest_page_count],
+  may_have_strays: Bool = false,  // This saves each poll from looking.
+}
 
 pub fn Pages.new() -> Pages { Pages {} }
 
-pub fn Pages.record(self, page: NestPage) -> Record? { @known[page] }
+pub fn Pages.record(self, page: NestPage) -> Record? {
+  if @contents[page] is :known(record) { record } else { none }
+}
 
-// Returns true if the page has a record that wasn't known. A bad read forgets nothing.
+// Returns true if the page has a record that we hadn't seen. A bad read forgets nothing.
 pub fn Pages.read(edit self, page: NestPage) -> Bool {
-  record = records.decode(NestMemory.read_nest_page(page)) else return false
-  replace(edit @known[page], record) != record
+  record = @unseen_record(page, NestMemory.read_nest_page(page)) else return false
+  @contents[page] = :known(record)
+  true
+}
+
+fn Pages.unseen_record(self, page: NestPage, bytes: [u8; 64]) -> Record? {
+  record = try records.decode(bytes)
+  if @contents[page] is :known(seen) | :stray(seen) and seen == record { none } else { record }
 }
 
 // If no page has a record, only a write can tell a blank memory from one that can't be read.
@@ -53,28 +69,65 @@ pub type Attempt =
   | refused  // The page can be read, but the write was torn or lost.
   | unknown  // The page may have held part of the log that we've never seen.
 
+// If this fails, the record is wiped by `wipe_strays`, unless `allow_strays` is called first.
 pub fn Pages.write(edit self, page: NestPage, record: Record) -> Attempt {
   earlier = NestMemory.read_nest_page(page)
-  if records.decode(earlier) is some(other) and other != @known[page] { return :unknown }
+  if @unseen_record(page, earlier) is not none { return :unknown }
 
   // Records begin alike, so a torn write could mend a damaged one, and bring back a change that was
-  // cut short. A wipe can't.
-  if not is_damaged(earlier) or overwrite(page, wiped) {
-    if overwrite(page, records.encode(record)) {
-      @known[page] = record
-      return :read_back
-    }
-
-    // If it was only the read that went wrong, a change that failed would turn up at the next
-    // startup.
-    NestMemory.write_nest_page(page, wiped)
+  // cut short. A wipe can't. And we mustn't lose track of a stray until it's surely gone.
+  if (is_damaged(earlier) or @contents[page] is :stray(_)) and not overwrite(page, wiped) {
+    return failure(NestMemory.read_nest_page(page))
   }
 
-  if shows_a_write(NestMemory.read_nest_page(page)) { :refused } else { :unknown }
+  if overwrite(page, records.encode(record)) {
+    @contents[page] = :known(record)
+    return :read_back
+  }
+
+  // If it was only the read that went wrong, a change that failed would turn up at the next
+  // startup.
+  NestMemory.write_nest_page(page, wiped)
+  later = NestMemory.read_nest_page(page)
+  is_unchanged = records.decode(later) is some(kept) and kept == @record(page)
+  if not is_unchanged {
+    @contents[page] = :stray(record)
+    @may_have_strays = true
+  }
+
+  failure(later)
 }
 
-// Even a torn write leaves its first byte.
-fn shows_a_write(bytes: [u8; 64]) -> Bool { bytes[0] == wiped[0] or bytes[0] == records.first_byte }
+// Once a change is saved, a stray copy of it can only do good.
+pub fn Pages.allow_strays(edit self, change: Change) {
+  if not @may_have_strays { return }
+
+  for edit contents in @contents {
+    if contents is :stray(record) and record.change == change { contents = :no_record }
+  }
+}
+
+// A stray is only forgotten once its page has been read with something else in it.
+pub fn Pages.wipe_strays(edit self) {
+  if not @may_have_strays { return }
+
+  @may_have_strays = false
+  for page in 0..nest_page_count {
+    if @contents[page] is not :stray(_) { continue }
+
+    has_other = @unseen_record(page, NestMemory.read_nest_page(page)) is not none
+    if has_other or overwrite(page, wiped) {
+      @contents[page] = :no_record
+    } else {
+      @may_have_strays = true
+    }
+  }
+}
+
+// A page can be read if it shows the start of anything that we write, as even a torn write leaves.
+fn failure(bytes: [u8; 64]) -> Attempt {
+  if bytes[0] == wiped[0] or bytes[0] == records.first_byte { :refused } else { :unknown }
+}
 
 fn is_damaged(bytes: [u8; 64]) -> Bool {
   bytes.any(byte => byte != bytes[0]) and records.decode(bytes) is none

@@ -46,3 +46,32 @@ test "if it comes loose after the second write, the change is saved and keeps bo
   rig.lose_power(1m)
   expect rig.log() == later
 }
+
+test "a refused change is still undone after polls with a loose memory, and then polls write nothing" {
+  var rig = rig_with_three_nests()
+  nests = rig.log()
+  rig.handheld.nest_writes_until_loose = 1
+  expect not rig.is_saved(:new_night) and rig.poll() is none and rig.poll() is none
+
+  rig.mend_nest_memory()
+  expect rig.poll() is none
+  written = rig.handheld.nest_bytes_written
+  expect rig.poll() is none and rig.handheld.nest_bytes_written == written
+  rig.lose_power(1m)
+  expect rig.log() == nests
+}
+
+test "if the power goes before that poll, a refused change is wholly made or not at all" {
+  var rig = rig_with_three_nests(), sound = rig_with_three_nests()
+  change = each(Change.all)
+  earlier = rig.log()
+  rig.handheld.nest_writes_until_loose = 1
+  expect not rig.is_saved(change) and sound.is_saved(change)
+
+  rig.mend_nest_memory()
+  cut = each(0..64)
+  rig.handheld.cut_power_after(cut)
+  _ = rig.poll()
+  rig.lose_power(1m)
+  expect rig.log() == if cut == 0 { sound.log() } else { earlier }
+}
