@@ -365,6 +365,7 @@ pub fn Driver.poll(edit self, now: Uptime, charge: Charge) -> Step
 
   @latest_uptime = now
   @log.undo_refused()
+  if @is_marking() { @orbits.look_again(@clock?.latest(now)) }
   @listen(now)
   outcome = @answer(now, charge)
 

@@ -65,6 +65,14 @@ pub fn Orbits.maybe_loadable(self, time: Moment?) -> SatelliteSet {
   found
 }
 
+// Reads the slots that seem to have nothing to load, since it may have been the read that was bad.
+pub fn Orbits.look_again(edit self, time: Moment?) {
+  loadable = @maybe_loadable(time)
+  for satellite in 0..satellite_count {
+    if (loadable & frames.only(satellite)) == 0 { _ = @read(satellite) }
+  }
+}
+
 // How much longer there will be data to load for at least `count` satellites.
 pub fn Orbits.lasts_for(self, count: Int, time: Moment) -> Duration {
   var lives = [0s; satellite_count]
