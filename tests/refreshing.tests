@@ -133,6 +133,40 @@ test "after a refresh that worked, retries start again from five minutes" {
   }
 }
 
+test "after a press has fetched fresh data, the first retry comes after five minutes" {
+  var rig = Rig.new(dawn: 12h)
+  rig.handheld.cover = :forest
+  rig.wait(10m)
+  rig.handheld.cover = :open
+  _ = rig.mark_nest()
+
+  rig.wait(90m - rig.handheld.uptime())
+  rig.handheld.cover = :palms
+  rig.wait(1m)
+  rig.handheld.cover = :open
+  expect rig.next_poll is some(retry) and 95.65m <= retry < 95.75m
+
+  rig.wait(19m)
+  rig.handheld.cover = :only(0x7fff_fffe)
+  (outcome, took) = rig.mark()
+  expect outcome is :marked(_, fix) and fix.quality == :good and took == 5s
+}
+
+test "a press that leaves a refresh due doesn't shorten the waits" {
+  var rig = Rig.new(dawn: 12h)
+  rig.handheld.cover = :forest
+  rig.wait(10m)
+  expect rig.mark().0 == :no_sky and rig.next_poll == 15m + 30s
+  rig.wait(10m)
+  expect rig.next_poll == 35m + 45s
+
+  // Nor does one after dawn, when it isn't for fresh data that none is due.
+  rig.driver.plan.dawn = 0s
+  expect rig.mark().0 == :no_sky
+  rig.driver.plan.dawn = 12h
+  expect rig.poll() is none and rest_after_refresh(edit rig) == 20m
+}
+
 test "a refresh gives up on a receiver that ignores its commands, or is silent" {
   var rig = Rig.new(dawn: 12h)
   if each(false, true) {
