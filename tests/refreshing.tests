@@ -1,3 +1,5 @@
+import random
+import /simulator { Cover }
 import ./rig { Rig, is_at }
 
 test "a few refreshes keep every nest of the night to a warm start" {
@@ -165,6 +167,35 @@ test "a press that leaves a refresh due doesn't shorten the waits" {
   expect rig.mark().0 == :no_sky
   rig.driver.plan.dawn = 12h
   expect rig.poll() is none and rest_after_refresh(edit rig) == 20m
+}
+
+// A refresh is due 18 minutes before fewer than six satellites have four minutes of data left.
+fn time_until_due(rig: Rig) -> Duration {
+  expiries = List.filled_by(32, at => rig.driver.orbit_expiry(at) else Moment.epoch()).sorted()
+  expiries[32 - 6] - rig.handheld.time - 22m
+}
+
+test "a wait only counts the refreshes that fell short since the data was last fresh" (seed: Int) {
+  var rig = Rig.new(dawn: 100h), rng = random.new(seed), failures = 0
+  covers: [Cover; 5] = [:open, :palms, :forest, :forest, :only(0x5555_5555)]
+  for _ in 0..30 {
+    rig.handheld.cover = covers[rng.below(5)]
+    if rig.handheld.is_powered() or rng.chance(0.6) {
+      rest = rest_after_refresh(edit rig)
+      if time_until_due(rig) <= 0s {
+        expect rest == [5m, 10m, 20m][min(failures, 2)]
+        failures += 1
+      }
+    } else if rig.log().is_empty() or rng.chance(0.5) {
+      _ = rig.mark()
+    } else {
+      _ = rig.retake(1)
+    }
+
+    // The driver only knows the time to a second or so, and either view would then be right.
+    if 0s < time_until_due(rig) < 2s { return }
+    if time_until_due(rig) > 0s { failures = 0 }
+  }
 }
 
 test "a refresh gives up on a receiver that ignores its commands, or is silent" {
