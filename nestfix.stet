@@ -444,6 +444,8 @@ fn Driver.answer(edit self, now: Uptime, charge: Charge) -> Outcome? {
   setback = @setback(mark, now, charge)
   if setback is none and not mark.has_enough() { return none }
 
+  @schedule.note_data(@orbits_last_for(satellites_wanted, now), @plan.dawn, now)
+
   // A few positions are better than none, and their quality says how far to trust them.
   @mark = none
   fix = mark.fix() else {

@@ -42,6 +42,15 @@ pub fn Schedule.finish(edit self, is_still_due: Bool, has_downloaded: Bool, now:
   @next_rest = if is_still_due { min(rest * 2, longest_rest) } else { shortest_rest }
 }
 
+// For when a press has left data that runs low after `life`. If that's too fresh for a refresh to
+// be due, the rests begin again, as after one that worked. It isn't enough that dawn has passed.
+pub fn Schedule.note_data(edit self, life: Duration, dawn: Uptime, now: Uptime) {
+  if life > lead or now < dawn <= now + life {
+    @rests_until = min(@rests_until, now + shortest_rest)
+    @next_rest = shortest_rest
+  }
+}
+
 // For when a press has just shown that a refresh here would be wasted.
 pub fn Schedule.postpone(edit self, now: Uptime) {
   @started_at = none
