@@ -365,7 +365,6 @@ pub fn Driver.poll(edit self, now: Uptime, charge: Charge) -> Step
 
   @latest_uptime = now
   @log.undo_refused()
-  if @is_marking() { @orbits.look_again(@clock?.latest(now)) }
   @listen(now)
   outcome = @answer(now, charge)
 
@@ -400,9 +399,11 @@ fn Driver.listen(edit self, now: Uptime) {
 
   claim if @session is some(running) { running.remembers((old @session)?.first_expiry) }
 
+  saved = @orbits.maybe_loadable(@clock?.latest(now))
+  if @is_marking() { @orbits.read_others(saved) }
+
   edit session = @session else return
 
-  saved = @orbits.maybe_loadable(@clock?.latest(now))
   var allowance = bytes_per_poll
   while allowance > 0 {
     invariant session.powered_at == powered_at

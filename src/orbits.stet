@@ -65,9 +65,8 @@ pub fn Orbits.maybe_loadable(self, time: Moment?) -> SatelliteSet {
   found
 }
 
-// Reads the slots that seem to have nothing to load, since it may have been the read that was bad.
-pub fn Orbits.look_again(edit self, time: Moment?) {
-  loadable = @maybe_loadable(time)
+// Reads the slots that aren't `loadable`, since it may only have been their last read that was bad.
+pub fn Orbits.read_others(edit self, loadable: SatelliteSet) {
   for satellite in 0..satellite_count {
     if (loadable & frames.only(satellite)) == 0 { _ = @read(satellite) }
   }
