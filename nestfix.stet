@@ -294,17 +294,9 @@ pub fn Driver.poll(edit self, now: Uptime, charge: Charge) -> Step
     number == @log.last_number() and @nest(number)?.fix == fix
   }
 
-  claim not was_log_complete() or match result.outcome {
-    some(:marked(number, fix)) => (old @mark)?.retaken is none
-      and number == (old @log).last_number() + 1
-      and @log.agrees_with(old @log, except: number)
-    some(:retaken(fix, :replaced)) => (old @mark)?.retaken is some(number)
-      and (old self).nest(number) is some(nest)
-      and retake.objection(nest.fix, fix) is none
-      and @nest(number) == Nest { ..nest, fix }
-      and @log.last_number() == (old @log).last_number()
-      and @log.agrees_with(old @log, except: number)
-    else => @log.is_same_as(old @log)
+  claim if was_log_complete() { @has_logged(result.outcome, (old @mark)?.retaken, old @log) }
+  claim if result.outcome is not some(:marked(_, _) | :not_saved(_, _) | :retaken(_, _)) {
+    was_log_complete()
   }
 
   // A press or retake gets one answer within 75 s of its last start. A refresh ends within 60 s.
@@ -440,6 +432,8 @@ fn Driver.answer(edit self, now: Uptime, charge: Charge) -> Outcome? {
   }
 
   claim if result is some(:out_of_charge) { (old @mark)?.retaken is not none }
+  claim if was_log_complete() { @has_logged(result, (old @mark)?.retaken, old @log) }
+  claim if result is some(:no_sky) { old @mark is some(mark) and now - mark.pressed_at >= 12s }
 
   mark = try @mark
   setback = @setback(mark, now, charge)
@@ -456,6 +450,14 @@ fn Driver.answer(edit self, now: Uptime, charge: Charge) -> Outcome? {
 
   if @session is some(session) and session.has_open_sky() { @schedule.note_open_sky() }
   _ = @log.catch_up()
+  @save(mark, fix)
+}
+
+fn Driver.save(edit self, mark: Mark, fix: Fix) -> Outcome {
+  proved require @mark is none
+
+  claim @has_logged(result, mark.retaken, old @log)
+
   if mark.retaken is some(number) {
     // Catching up may show that the nest had already been removed.
     return :retaken(fix, if @nest(number) is none { :not_saved } else { @log.retake(number, fix) })
@@ -553,6 +555,24 @@ fn Driver.run(edit self, search: Search, now: Uptime) {
   if @clock is some(clock) { session.load(edit @orbits, clock.latest(now)) }
   session.ask_for(search, now)
   @session = session
+}
+
+// True if the log differs from the `earlier` one just as the outcome says.
+spec fn Driver.has_logged(self, outcome: Outcome?, retaken: Int?, earlier: NestLog) -> Bool {
+  match outcome {
+    some(:marked(number, fix)) => retaken is none
+      and number == earlier.last_number() + 1
+      and number == @log.last_number()
+      and @nest(number)?.fix == fix
+      and @log.agrees_with(earlier, except: number)
+    some(:retaken(fix, :replaced)) => retaken is some(number)
+      and earlier.get(number) is some(nest)
+      and retake.objection(nest.fix, fix) is none
+      and @nest(number) == Nest { ..nest, fix }
+      and @log.last_number() == earlier.last_number()
+      and @log.agrees_with(earlier, except: number)
+    else => @log.is_same_as(earlier)
+  }
 }
 
 // True unless this call has found that the log lacked a saved change, whose pages were misread.

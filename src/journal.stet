@@ -147,10 +147,9 @@ pub fn Journal.commit(edit self, change: Change) -> Bool {
 
   // It only succeeds once the change has been read back from a page, which is then held.
   claim if result {
-    any NestMemory.read_nest_page(page) returned bytes {
-      @holders[page] == change.line
-        and @pages.record(page) is some(record)
-        and bytes == records.encode(record)
+    any Pages.write(_, page, record) returned attempt {
+      attempt is :read_back
+        and @holders[page] == change.line
         and record.change == change
         and record.sequence > old @sequence
     }

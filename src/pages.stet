@@ -71,6 +71,11 @@ pub type Attempt =
 
 // If this fails, the record is wiped by `wipe_strays`, unless `allow_strays` is called first.
 pub fn Pages.write(edit self, page: NestPage, record: Record) -> Attempt {
+  claim before NestMemory.write_nest_page(written, _) { written == page }
+  claim if result is :read_back {
+    last NestMemory.read_nest_page(page) returned bytes and bytes == records.encode(record)
+  }
+
   earlier = NestMemory.read_nest_page(page)
   if @unseen_record(page, earlier) is not none { return :unknown }
 
