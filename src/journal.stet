@@ -3,6 +3,8 @@
 // Each line's latest change is held in two pages. A new change is written to two others, and only
 // then are the old ones free, so a torn write can't touch anything that's needed. A change counts
 // from its first copy, and `restore` makes the second if a power loss came between them.
+//
+// Startup may misread any pages, so no change is made until `catch_up` has read them again.
 
 must only panic explicitly
 

@@ -5,6 +5,7 @@ shared type Memory {
   pages: [[u8; 64]; 256] = [[0xff; 64]; 256],
   deaf: NestPage? = none,
   blind: NestPage? = none,
+  worn_pages: Size = 0,  // This many of the first pages refuse writes.
   misreads_all: Bool = false,
   bad_reads_left: Size = 0,
   writes_left: Size = 1_000_000,
@@ -22,7 +23,7 @@ Memory is NestMemory {
   }
 
   fn write_nest_page(edit self, page: NestPage, bytes: [u8; 64]) {
-    if @deaf == page or @writes_left == 0 { return }
+    if @deaf == page or page < @worn_pages or @writes_left == 0 { return }
     @writes_left -= 1
     @pages[page][..@bytes_per_write].copy_from(bytes[..@bytes_per_write])
   }
@@ -187,4 +188,11 @@ test "a sound memory is only read again for the first change" {
   var journal = journal_of([10])
   reads = NestMemory.read_nest_page.calls.size
   expect journal.set(1, 20) and NestMemory.read_nest_page.calls.size - reads == 4
+}
+
+test "a change passes over any number of worn pages that still show their old records" {
+  var journal = journal_of([10, 20])
+  expect journal.commit(new_night)
+  NestMemory.worn_pages = 4
+  expect journal.set(0, 30) and journal.set(1, 40) and Journal.restore().errors() == [30, 40]
 }

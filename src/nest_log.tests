@@ -93,14 +93,19 @@ fn Trial.decay(edit self) {
   }
 }
 
-// The power may be cut again while it starts, any number of times.
+// The power may be cut again while it starts, any number of times, and those startups may misread.
 fn Trial.restart(edit self) {
   loop {
     if @rng.chance(0.5) { @decay() }
     @handheld.lose_power(1s)
     is_cut = @rng.chance(0.4)
     if is_cut { @handheld.cut_power_after(@rng.below(70)) }
+    if is_cut and @rng.chance(0.3) {
+      @handheld.unreadable_nest_pages = List.filled_by(8, _ => @rng.below(16))
+    }
+
     @log = with NestMemory = edit @handheld { NestLog.restore() }
+    @handheld.unreadable_nest_pages = []
     if not is_cut { return }
   }
 }

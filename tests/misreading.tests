@@ -1,9 +1,16 @@
 // A nest memory that gives bad reads for a while.
 
 import nestfix { Nest }
+import /hardware { NestPage }
 import ./rig { Rig, all_nest_pages, is_at }
 
 fn Rig.mark_nests(edit self, count: Size) -> List<Nest> { List.filled_by(count, _ => @mark_nest()) }
+
+fn Rig.restart_misreading(edit self, take pages: List<NestPage>) {
+  @handheld.unreadable_nest_pages = pages
+  @lose_power(1m)
+  @mend_nest_memory()
+}
 
 test "presses that aren't saved, as the memory can't be read, leave the log alone" {
   var rig = Rig.new()
@@ -39,9 +46,7 @@ test "a misread startup loses no nest, and the numbering carries on" {
   rig.start_new_night()
   nests = rig.mark_nests(5)
 
-  rig.handheld.unreadable_nest_pages = each(all_nest_pages, [0, 1, 2], [8, 9], [1, 3, 4, 5, 9])
-  rig.lose_power(1m)
-  rig.mend_nest_memory()
+  rig.restart_misreading(each(all_nest_pages, [0, 1, 2], [8, 9], [1, 3, 4, 5, 9]))
   added = rig.mark_nests(2)
   rig.lose_power(1m)
   expect added.map(nest => nest.number) == [9, 10] and rig.log() == nests + added
@@ -68,4 +73,34 @@ test "a press isn't saved while a new night's two pages are loose, and uses no n
   nest = rig.mark_nest()
   rig.lose_power(1m)
   expect nest.number == 4 and rig.log() == [nest]
+}
+
+test "a new night is refused once, if it would clear nests that weren't listed" {
+  var rig = Rig.new()
+  nests = rig.mark_nests(2)
+  rig.restart_misreading([2, 3])
+  expect rig.log() == nests[..1]
+  expect rig.start_new_night() fails :memory_failed
+  expect rig.log() == nests
+  rig.start_new_night()
+  expect rig.log().is_empty() and rig.mark_nest().number == 3
+}
+
+test "a retake doesn't bring back a nest whose striking out was misread" {
+  var rig = Rig.ready()
+  rig.strike_out(rig.mark_fair_nest().number)
+  rig.restart_misreading([2, 3])
+  expect rig.retake(1) is :retaken(_, :not_saved) and rig.log().is_empty()
+}
+
+test "misreading the one page that took a nest stops nothing, and its number isn't given again" {
+  var rig = Rig.new()
+  nests = rig.mark_nests(2)
+  rig.handheld.nest_pages[3] = [0xff; 64]
+  rig.restart_misreading([2])
+
+  is_new_night = each(false, true)
+  if is_new_night { rig.start_new_night() }
+  added = rig.mark_nest()
+  expect added.number == 3 and rig.log() == if is_new_night { [added] } else { nests + [added] }
 }
