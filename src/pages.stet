@@ -82,7 +82,7 @@ pub fn Pages.write(edit self, page: NestPage, record: Record) -> Attempt {
   // Records begin alike, so a torn write could mend a damaged one, and bring back a change that was
   // cut short. A wipe can't. And we mustn't lose track of a stray until it's surely gone.
   if (is_damaged(earlier) or @contents[page] is :stray(_)) and not overwrite(page, wiped) {
-    return failure(NestMemory.read_nest_page(page))
+    return failure(earlier, NestMemory.read_nest_page(page))
   }
 
   if overwrite(page, records.encode(record)) {
@@ -100,7 +100,7 @@ pub fn Pages.write(edit self, page: NestPage, record: Record) -> Attempt {
     @may_have_strays = true
   }
 
-  failure(later)
+  failure(earlier, later)
 }
 
 // Once a change is saved, a stray copy of it can only do good.
@@ -129,9 +129,12 @@ pub fn Pages.wipe_strays(edit self) {
   }
 }
 
-// A page can be read if it shows the start of anything that we write, as even a torn write leaves.
-fn failure(bytes: [u8; 64]) -> Attempt {
-  if bytes[0] == wiped[0] or bytes[0] == records.first_byte { :refused } else { :unknown }
+// A page can be read if it begins as our writes do. A torn one may leave just its first byte, but
+// so may a bad read, so that's only enough if the page has changed.
+fn failure(earlier: [u8; 64], later: [u8; 64]) -> Attempt {
+  start = later[..if later == earlier { 4 } else { 1 }]
+  is_ours = wiped.starts_with(start) or records.tag.le_bytes().starts_with(start)
+  if is_ours { :refused } else { :unknown }
 }
 
 fn is_damaged(bytes: [u8; 64]) -> Bool {

@@ -36,8 +36,7 @@ const positions_at = 32     // u64
 const time_at = 40          // i64, in microseconds since 1970
 const checksum_at = 56      // u64, the CRC-64 (as in xz) of all the bytes before it
 
-const tag: u32 = 0x5453_454e  // "NEST"
-pub const first_byte = tag.le_bytes()[0]
+pub const tag: u32 = 0x5453_454e  // "NEST"
 
 const no_entry: u8 = 0
 const fix_alone: u8 = 1

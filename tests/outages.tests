@@ -107,7 +107,7 @@ test "nor does one that's misread during startups alone, in any of its pages" (s
   volunteer.check_after_good_startup()
 }
 
-test "nor do pages that are loose from startup on, and come back after some presses" (seed: Int) {
+fn press_with_loose_pages(seed: Int) {
   var volunteer = Volunteer.new(seed)
   volunteer.rig.handheld.loose_nest_pages = volunteer.some_pages()
   volunteer.rig.lose_power(1s)
@@ -117,6 +117,12 @@ test "nor do pages that are loose from startup on, and come back after some pres
   for _ in 0..volunteer.rng.below(3) { expect volunteer.mark() or volunteer.mark() }
   volunteer.check_after_good_startup()
 }
+
+test "nor do pages that are loose from startup on, and come back after some presses" (seed: Int) {
+  press_with_loose_pages(seed)
+}
+
+test "even if their bad reads have a wiped page's first byte" { press_with_loose_pages(13066) }
 
 test "no refused change takes effect once the driver has been polled with a working memory" (
   seed: Int,
