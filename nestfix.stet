@@ -390,6 +390,7 @@ fn Driver.listen(edit self, now: Uptime) {
   }
 
   claim if @session is some(running) { running.remembers((old @session)?.first_expiry) }
+  claim @mark?.pressed_at == (old @mark)?.pressed_at
 
   saved = @orbits.maybe_loadable(@clock?.latest(now))
   if @is_marking() { @orbits.read_others(saved) }
@@ -433,6 +434,10 @@ fn Driver.answer(edit self, now: Uptime, charge: Charge) -> Outcome? {
 
   claim if result is some(:out_of_charge) { (old @mark)?.retaken is not none }
   claim if was_log_complete() { @has_logged(result, (old @mark)?.retaken, old @log) }
+  claim if was_log_complete() {
+    @log.size() == (old @log).size() + Int(result is some(:marked(_, _)))
+  }
+
   claim if result is some(:no_sky) { old @mark is some(mark) and now - mark.pressed_at >= 12s }
 
   mark = try @mark
@@ -456,7 +461,9 @@ fn Driver.answer(edit self, now: Uptime, charge: Charge) -> Outcome? {
 fn Driver.save(edit self, mark: Mark, fix: Fix) -> Outcome {
   proved require @mark is none
 
+  claim result is :marked(_, saved) | :not_saved(saved, _) | :retaken(saved, _) and saved == fix
   claim @has_logged(result, mark.retaken, old @log)
+  claim @log.size() == (old @log).size() + Int(result is :marked(_, _))
 
   if mark.retaken is some(number) {
     // Catching up may show that the nest had already been removed.

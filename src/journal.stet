@@ -149,11 +149,11 @@ pub fn Journal.commit(edit self, change: Change) -> Bool {
 
   // It only succeeds once the change has been read back from a page, which is then held.
   claim if result {
-    any Pages.write(_, page, record) returned attempt {
-      attempt is :read_back
+    any Journal.write_copy(_, written, _, old_sequence) returned holder {
+      written == change
+        and old_sequence is none
+        and holder is some(page)
         and @holders[page] == change.line
-        and record.change == change
-        and record.sequence > old @sequence
     }
   }
 
@@ -193,6 +193,19 @@ fn Journal.write_copy(
   area: Area,
   old_sequence: u32? = none,
 ) -> NestPage? {
+  claim if result is some(page) {
+    last NestMemory.read_nest_page(page) returned bytes
+      and bytes == records.encode(Record { sequence: old_sequence else @sequence, change })
+  }
+
+  claim if result is some(page) {
+    @holders[page] == change.line and (old_sequence is not none or @sequence > old @sequence)
+  }
+
+  claim every page: NestPage {
+    (old @holders)[page] is none or @holders[page] == (old @holders)[page]
+  }
+
   var has_passed_unknown = false
   for page in area.first..area.end {
     if @holders[page] is not none { continue }

@@ -34,7 +34,7 @@ pub fn NestLog.restore() -> NestLog { NestLog { journal: Journal.restore() } }
 // Call this before each change, which may otherwise be refused. It returns 0 if the log stays as it
 // was, or else how many pages had been misread.
 pub fn NestLog.catch_up(edit self) -> Size {
-  claim if result == 0 { @is_same_as(old self) }
+  claim if result == 0 { @is_same_as(old self) and @size() == (old self).size() }
 
   @journal.catch_up()
 }

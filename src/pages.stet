@@ -50,7 +50,9 @@ fn Pages.unseen_record(self, page: NestPage, bytes: [u8; 64]) -> Record? {
 
 // If no page has a record, only a write can tell a blank memory from one that can't be read.
 pub fn is_readable() -> Bool {
-  claim before NestMemory.write_nest_page(page, _) { trial_pages.has(page) }
+  claim before NestMemory.write_nest_page(page, _) {
+    page >= Area.main.end and trial_pages.has(page)
+  }
 
   for page in 0..nest_page_count {
     if records.decode(NestMemory.read_nest_page(page)) is not none { return true }
