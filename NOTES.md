@@ -1,8 +1,5 @@
 # Notes
 
-## Open questions
-- **Should two pages that are dead for good stop the log?** They look just like two loose pages that hide the newest change, where going on would give a number twice. So we refuse each change that meets both, and the memory has to be mended or replaced. Two blank pages that take no writes look the same.
-
 ## Rules that must always hold
 1. A nest is never given a position that was measured before its button press, or for a retake, before that began, or before either was last started over.
 2. Expired or damaged orbit data is never loaded into the receiver, and what's loaded lasts until the receiver is turned off. Keeping expired data out of the receiver outranks staying on.
