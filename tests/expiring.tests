@@ -127,3 +127,17 @@ test "a satellite that sets just after its download doesn't restart the receiver
   expect rig.answer() is :marked(1, _) and rig.handheld.power_ups == 1
   expect rig.driver.orbit_expiry(23) is some(expiry) and expiry < rig.handheld.time
 }
+
+test "the receiver is restarted when data that it was given expires, though that's been replaced" {
+  var rig = Rig.new()
+  rig.wait(118m)
+  _ = rig.mark_nest()
+  rig.wait(235m - rig.handheld.uptime())
+  rig.begin_press()
+  keep_starting_over(edit rig, 240m - 4s)
+  expect rig.handheld.power_ups == 2
+
+  keep_starting_over(edit rig, 240m)
+  expect rig.handheld.power_ups == 3
+  expect rig.answer() is :marked(2, fix) and fix.quality == :good and rig.handheld.power_ups == 3
+}

@@ -1,6 +1,6 @@
 // A nest memory that gives bad reads for a while.
 
-import nestfix { Nest }
+import nestfix { Nest, NoSuchNest }
 import /hardware { NestPage }
 import ./rig { Rig, all_nest_pages, is_at }
 
@@ -103,4 +103,37 @@ test "misreading the one page that took a nest stops nothing, and its number isn
   if is_new_night { rig.start_new_night() }
   added = rig.mark_nest()
   expect added.number == 3 and rig.log() == if is_new_night { [added] } else { nests + [added] }
+}
+
+test "nests that startup missed can't be struck out or retaken until a press has found them" {
+  var rig = Rig.new()
+  nests = rig.mark_nests(3)
+  rig.restart_misreading(all_nest_pages)
+  expect rig.log().is_empty() and rig.driver.reserved_nests() == 20
+  expect rig.strike_out(2) fails NoSuchNest { number: 2 }
+  expect rig.retake(2) fails NoSuchNest { number: 2 }
+
+  added = rig.mark_nest()
+  expect added.number == 4 and rig.log() == nests + [added] and rig.driver.reserved_nests() == 16
+  rig.strike_out(2)
+  expect rig.driver.reserved_nests() == 17
+}
+
+test "two loose pages stop every change that meets both, until they work again" {
+  var rig = Rig.new()
+  rig.handheld.loose_nest_pages = [0, 5]
+  rig.lose_power(1m)
+  nests = rig.mark_nests(2)
+  expect nests.map(nest => nest.number) == [1, 2]
+
+  for has_lost_power in [false, true] {
+    if has_lost_power { rig.lose_power(1m) }
+    expect rig.mark().0 is :not_saved(_, :memory_failed)
+    expect rig.strike_out(1) fails :memory_failed
+    expect rig.start_new_night() fails :memory_failed
+    expect rig.log() == nests
+  }
+
+  rig.mend_nest_memory()
+  expect rig.mark_nest().number == 3
 }

@@ -304,3 +304,27 @@ test "a refresh stops at the next poll if a striking out or a new night leaves n
   if each(false, true) { rig.strike_out(1) } else { rig.start_new_night() }
   expect rig.poll_with(charge) is none and not rig.handheld.is_powered()
 }
+
+test "a refresh waits out its minute for downloads whose reports the line has lost" {
+  var rig = Rig.new(dawn: 12h)
+  rig.wait(35.5s)
+  rig.handheld.byte_error_rate = 1.0
+  rig.wait(1s)
+  rig.handheld.byte_error_rate = 0.0
+  rig.wait(1m)
+
+  expect rig.handheld.powered_time == 60s and rig.next_poll == 6m
+  for satellite in 0..32 { expect rig.driver.orbit_expiry(satellite) is none }
+}
+
+test "a new night doesn't shorten the waits between refreshes" {
+  var rig = Rig.new(dawn: 2h)
+  rig.handheld.cover = :forest
+  rig.wait(14h)
+  rig.start_new_night()
+  rig.driver.plan.dawn = 26h
+  expect rig.poll() is none and rig.handheld.is_powered()
+
+  rig.wait(1m)
+  expect rig.next_poll == 14h + 20m + 15s
+}

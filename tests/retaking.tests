@@ -125,3 +125,22 @@ test "a retake that joins a refresh isn't given positions from before it began" 
     and is_at(fix, rig.handheld.place)
     and fix.quality == :good
 }
+
+test "a retake from one position replaces a poor fix from ten, if its error is smaller" {
+  var rig = Rig.new()
+  rig.handheld.cover = :only(0xf000_0000)
+  _ = rig.mark_nest()
+  rig.handheld.cover = :palms
+  poor = rig.mark_nest()
+  expect poor.number == 2
+  expect (poor.fix.quality, poor.fix.positions, poor.fix.error_cm) == (:poor, 10, 1112)
+
+  rig.handheld.cover = :open
+  rig.begin_retake(2)
+  expect rig.poll() is none
+  rig.wait(3s)
+  rig.handheld.cover = :forest
+  :retaken(fix, :replaced) = rig.answer() else panic("the fix wasn't replaced")
+  expect (fix.quality, fix.positions, fix.error_cm) == (:poor, 1, 500)
+  expect rig.driver.nest(2) == Nest { ..poor, fix }
+}
