@@ -74,7 +74,7 @@ test "a power cut tears one write, and stops the rest until the power is back" {
   expect handheld.bytes_holding(7) == [64, 10, 64]
 }
 
-test "one page of the nest memory can refuse writes, or all of them can" {
+test "one page of the nest memory can drop writes, or all of them can" {
   var handheld = Handheld.new(0)
   handheld.stuck_nest_page = 1
   handheld.fill_nest_pages([0, 1, 2], 7)

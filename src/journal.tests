@@ -1,11 +1,11 @@
 import ./average { Fix }
 
-// `deaf` refuses writes, and `blind` reads as zeros, though it keeps what it holds.
+// `deaf` takes no writes, and `blind` reads as zeros, though it keeps what it holds.
 shared type Memory {
   pages: [[u8; 64]; 256] = [[0xff; 64]; 256],
   deaf: NestPage? = none,
   blind: NestPage? = none,
-  worn_pages: Size = 0,  // This many of the first pages refuse writes.
+  worn_pages: Size = 0,  // This many of the first pages take no writes.
   misreads_all: Bool = false,
   bad_reads_left: Size = 0,
   writes_left: Size = 1_000_000,
@@ -135,7 +135,7 @@ test "a torn write can't bring back a change that was cut short and has decayed"
   expect Journal.restore().errors() == [10, 20]
 }
 
-test "startup gives up on missing copies once the memory refuses one" {
+test "startup gives up on missing copies once no spare page will take one" {
   _ = journal_of(List.filled(100, 10))
   for page in 0..200 by 2 { NestMemory.pages[page] = [0; 64] }
   NestMemory.writes_left = 0

@@ -19,6 +19,8 @@ const trial_pages: [NestPage; 2] = [208, 255]
 // A bad read may well give zeros or ones, but not this. It also begins unlike a record.
 const wiped = [u8('W'); 64]
 
+const tag_bytes = records.tag.le_bytes()
+
 type Contents =
   | no_record
   | known(Record)
@@ -58,18 +60,21 @@ pub fn is_readable() -> Bool {
     if records.decode(NestMemory.read_nest_page(page)) is not none { return true }
   }
 
+  // A torn write mustn't make a sound memory look unreadable, so the start of the page will do. But
+  // it takes two bytes, since one random bad read in 256 would match the first.
   for page in trial_pages {
     NestMemory.write_nest_page(page, wiped)
-    if NestMemory.read_nest_page(page)[..2] == wiped[..2] { return true }  // It may be torn.
+    if NestMemory.read_nest_page(page)[..2] == wiped[..2] { return true }
   }
 
   false
 }
 
+// How a write to one page ended. If it isn't read back, the change may still go in another page.
 pub type Attempt =
   | read_back
-  | refused  // The page can be read, but the write was torn or lost.
-  | unknown  // The page may have held part of the log that we've never seen.
+  | bad_write  // The page can be read, but the write was torn or lost.
+  | unknown    // The page may have held part of the log that we've never seen.
 
 // If this fails, the record is wiped by `wipe_strays`, unless `allow_strays` is called first.
 pub fn Pages.write(edit self, page: NestPage, record: Record) -> Attempt {
@@ -84,7 +89,7 @@ pub fn Pages.write(edit self, page: NestPage, record: Record) -> Attempt {
   // Records begin alike, so a torn write could mend a damaged one, and bring back a change that was
   // cut short. A wipe can't. And we mustn't lose track of a stray until it's surely gone.
   if (is_damaged(earlier) or @contents[page] is :stray(_)) and not overwrite(page, wiped) {
-    return failure(earlier, NestMemory.read_nest_page(page))
+    return diagnose(earlier, NestMemory.read_nest_page(page))
   }
 
   if overwrite(page, records.encode(record)) {
@@ -92,8 +97,7 @@ pub fn Pages.write(edit self, page: NestPage, record: Record) -> Attempt {
     return :read_back
   }
 
-  // If it was only the read that went wrong, a change that failed would turn up at the next
-  // startup.
+  // If it was only the read that went wrong, a refused change would turn up at the next startup.
   NestMemory.write_nest_page(page, wiped)
   later = NestMemory.read_nest_page(page)
   is_unchanged = records.decode(later) is some(kept) and kept == @record(page)
@@ -102,7 +106,7 @@ pub fn Pages.write(edit self, page: NestPage, record: Record) -> Attempt {
     @may_have_strays = true
   }
 
-  failure(earlier, later)
+  diagnose(earlier, later)
 }
 
 // Once a change is saved, a stray copy of it can only do good.
@@ -131,16 +135,21 @@ pub fn Pages.wipe_strays(edit self) {
   }
 }
 
-// A page can be read if it begins as our writes do. A torn one may leave just its first byte, but
-// so may a bad read, so that's only enough if the page has changed.
-fn failure(earlier: [u8; 64], later: [u8; 64]) -> Attempt {
-  start = later[..if later == earlier { 4 } else { 1 }]
-  is_ours = wiped.starts_with(start) or records.tag.le_bytes().starts_with(start)
-  if is_ours { :refused } else { :unknown }
+// Says why a write wasn't read back, from what the page gave before it and after it.
+fn diagnose(earlier: [u8; 64], later: [u8; 64]) -> Attempt {
+  // A page that changed has taken some of the write, and a torn one may leave just its first byte.
+  // A page that didn't may be giving the same bad read each time, whose first byte can match by
+  // chance. So it has to show a record's whole tag or as much of a wipe, as a worn page still does.
+  start = if later == earlier { later[..tag_bytes.size] } else { later[..1] }
+  if tag_bytes.starts_with(start) or wiped.starts_with(start) { :bad_write } else { :unknown }
 }
 
+// True if the page may have what's left of a record.
 fn is_damaged(bytes: [u8; 64]) -> Bool {
-  bytes.any(byte => byte != bytes[0]) and records.decode(bytes) is none
+  // Blank and wiped pages repeat one byte, so they have no record's tail for a torn write to mend.
+  // Wiping them first would only double the writes. A bad read of that kind is taken for blank too.
+  is_blank = bytes.all(byte => byte == bytes[0])
+  not is_blank and records.decode(bytes) is none
 }
 
 fn overwrite(page: NestPage, bytes: [u8; 64]) -> Bool {

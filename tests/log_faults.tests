@@ -100,7 +100,7 @@ test "any one page of a full log can be overwritten, and nothing is lost or stop
   }
 }
 
-test "a page that refuses writes doesn't stop 100 nests from being saved" {
+test "a page that takes no writes doesn't stop 100 nests from being saved" {
   set_time_limit(120s)
   var rig = Rig.ready()
   rig.handheld.stuck_nest_page = each(0..256)
