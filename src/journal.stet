@@ -12,6 +12,10 @@ import ../hardware { NestMemory, NestPage, nest_page_count }
 import ./pages { Area, Pages }
 import ./records { Change, Entry, Line, LineCount, Record, lines_per_night }
 
+// If the newest changes were misread, their pages are the first that look free. So a write gives up
+// at the second page that's unknown, where going on could give a number twice.
+const max_unknown_pages = 1
+
 pub type Journal {
   pub readonly earlier_nests: u32 = 0,
   pub readonly lines_used: LineCount = 0,
@@ -32,7 +36,7 @@ pub fn Journal.restore() -> Journal {
   _ = journal.read_free_pages()
   for line in 0..lines_per_night {
     only = journal.only_copy(line) else continue
-    if journal.write_copy(only.change, :spare, only.sequence) is none { break }
+    if journal.copy_record(only, :spare) is none { break }
   }
 
   journal
@@ -61,7 +65,7 @@ fn Journal.empty_spare_area(edit self) {
   for page in Area.main.end..nest_page_count {
     if @holders[page] is none { continue }
     record = @pages.record(page) else continue
-    if @write_copy(record.change, :main, record.sequence) is none { return }
+    if @copy_record(record, :main) is none { return }
     @holders[page] = none
   }
 }
@@ -149,18 +153,15 @@ pub fn Journal.commit(edit self, change: Change) -> Bool {
 
   // It only succeeds once the change has been read back from a page, which is then held.
   claim if result {
-    any Journal.write_copy(_, written, _, old_sequence) returned holder {
-      written == change
-        and old_sequence is none
-        and holder is some(page)
-        and @holders[page] == change.line
+    any Journal.write_change(_, written) returned holder {
+      written == change and holder is some(page) and @holders[page] == change.line
     }
   }
 
   if not @is_caught_up { return false }
 
-  first = @write_copy(change, :main) else return false
-  second = @write_copy(change, :main)
+  first = @write_change(change) else return false
+  second = @write_change(change)
   if second is none { @pages.allow_strays(change) }
 
   is_new_night = change.lines_used == 0
@@ -179,54 +180,69 @@ pub fn Journal.commit(edit self, change: Change) -> Bool {
 // Wipes what may be left of any change that was refused, which a new driver would take for saved.
 pub fn Journal.undo_refused(edit self) { @pages.wipe_strays() }
 
-// Writes a change to the first free page that will take it, and returns that page.
-//
-// If the newest changes were misread, their pages are the first that look free. So it gives up at
-// the second page that's unknown, where going on could give a number twice.
-//
-// Each try at a new change has a sequence of its own, so it outranks a change that was cut short in
-// a page that it passed over. But a further copy of an old change keeps its `old_sequence`, so that
-// it can't outrank a later one that was misread.
-fn Journal.write_copy(
-  edit self,
-  change: Change,
-  area: Area,
-  old_sequence: u32? = none,
-) -> NestPage? {
+// Writes a new change to the first free page that will take it, and returns that page. Each try has
+// a sequence of its own, so it outranks a change that was cut short in a page that it passed over.
+fn Journal.write_change(edit self, change: Change) -> NestPage? {
   claim if result is some(page) {
-    last NestMemory.read_nest_page(page) returned bytes
-      and bytes == records.encode(Record { sequence: old_sequence else @sequence, change })
+    @has_saved(page, Record { sequence: @sequence, change }) and @sequence > old @sequence
   }
 
-  claim if result is some(page) {
-    @holders[page] == change.line and (old_sequence is not none or @sequence > old @sequence)
-  }
+  claim @holds_all_of(old self)
 
-  claim every page: NestPage {
-    (old @holders)[page] is none or @holders[page] == (old @holders)[page]
-  }
-
-  var has_passed_unknown = false
-  for page in area.first..area.end {
+  var unknown_pages = 0
+  for page in Area.main.first..Area.main.end {
     if @holders[page] is not none { continue }
 
-    sequence = try (old_sequence else @sequence.checked_add(1))
-    @sequence = max(@sequence, sequence)
-    attempt = @pages.write(page, Record { sequence, change })
-    if attempt is :read_back {
-      @holders[page] = change.line
-      @pages.allow_strays(change)
-      return page
-    }
-
-    @is_caught_up = false
-    if attempt is :unknown {
-      if has_passed_unknown { break }
-      has_passed_unknown = true
-    }
+    @sequence = try @sequence.checked_add(1)
+    if @try_page(page, Record { sequence: @sequence, change }, edit unknown_pages) { return page }
+    if unknown_pages > max_unknown_pages { break }
   }
 
   none
+}
+
+// Copies a saved record to the area's first free page that will take it, and returns that page. The
+// copy keeps its sequence, so that it can't outrank a later change that was misread.
+fn Journal.copy_record(edit self, record: Record, area: Area) -> NestPage? {
+  claim if result is some(page) { @has_saved(page, record) }
+  claim @holds_all_of(old self)
+
+  var unknown_pages = 0
+  for page in area.first..area.end {
+    if @holders[page] is not none { continue }
+
+    if @try_page(page, record, edit unknown_pages) { return page }
+    if unknown_pages > max_unknown_pages { break }
+  }
+
+  none
+}
+
+// Writes to a free page, and holds it if the record is read back. Returns true if it was.
+fn Journal.try_page(edit self, page: NestPage, record: Record, edit unknown_pages: Int) -> Bool {
+  attempt = @pages.write(page, record)
+  if attempt is :read_back {
+    @holders[page] = record.change.line
+    @pages.allow_strays(record.change)
+    return true
+  }
+
+  @is_caught_up = false
+  if attempt is :unknown { unknown_pages += 1 }
+  false
+}
+
+// True if the record has just been read back from the page, which is held for its line.
+spec fn Journal.has_saved(self, page: NestPage, record: Record) -> Bool {
+  last NestMemory.read_nest_page(page) returned bytes
+    and bytes == records.encode(record)
+    and @holders[page] == record.change.line
+}
+
+spec fn Journal.holds_all_of(self, earlier: Journal) -> Bool {
+  every page: NestPage {
+    earlier.holders[page] is none or @holders[page] == earlier.holders[page]
+  }
 }
 
 pub spec fn Journal.has_log_of(self, other: Journal) -> Bool {
