@@ -13,6 +13,7 @@ import ./hardware { NestMemory, OrbitMemory, Receiver, Uptime }
 import ./src/average
 import ./src/budget { longest_poll_gap }
 import ./src/frames { Report, Search, satellites_for_position }
+import ./src/journal { Preparation }
 import ./src/mark { Mark, longest_mark }
 import ./src/nest_log { NestLog }
 import ./src/orbits { Orbits, lasts_until }
@@ -214,9 +215,12 @@ pub fn Driver.strike_out(edit self, number: Int) fails AlreadyMarking | NoSuchNe
   claim terminates
 
   if @is_marking() { fail AlreadyMarking {} }
+
+  // Preparing may correct the log. This check keeps a nest that wasn't listed from being struck out
+  // as it turns up, and the log's own is for a listed nest that turns out to have been removed.
   if @nest(number) is none { fail NoSuchNest { number } }
-  _ = @log.catch_up()
-  @log.strike_out(number)
+  preparation = @log.prepare()
+  @log.strike_out(preparation, number)
 }
 
 // Empties the log, and the numbering carries on. The reserve covers the whole plan again, so set
@@ -233,10 +237,8 @@ pub fn Driver.start_new_night(edit self) fails AlreadyMarking | NotSaved uses Ne
   claim terminates
 
   if @is_marking() { fail AlreadyMarking {} }
-
-  // Nobody can have copied out nests that have only just turned up. But one bad page stops nothing.
-  if @log.catch_up() > 1 { fail NotSaved.memory_failed }
-  @log.start_new_night()
+  preparation = @log.prepare()
+  @log.start_new_night(preparation)
 }
 
 // Does whatever is due. `charge` is the least that may be left in the battery. Polling early does
@@ -454,11 +456,11 @@ fn Driver.answer(edit self, now: Uptime, charge: Charge) -> Outcome? {
   }
 
   if @session is some(session) and session.has_open_sky() { @schedule.note_open_sky() }
-  _ = @log.catch_up()
-  @save(mark, fix)
+  preparation = @log.prepare()
+  @save(preparation, mark, fix)
 }
 
-fn Driver.save(edit self, mark: Mark, fix: Fix) -> Outcome {
+fn Driver.save(edit self, take preparation: Preparation, mark: Mark, fix: Fix) -> Outcome {
   proved require @mark is none
 
   claim result is :marked(_, saved) | :not_saved(saved, _) | :retaken(saved, _) and saved == fix
@@ -466,11 +468,12 @@ fn Driver.save(edit self, mark: Mark, fix: Fix) -> Outcome {
   claim @log.size() == (old @log).size() + Int(result is :marked(_, _))
 
   if mark.retaken is some(number) {
-    // Catching up may show that the nest had already been removed.
-    return :retaken(fix, if @nest(number) is none { :not_saved } else { @log.retake(number, fix) })
+    // Preparing may have shown that the nest had already been removed.
+    if @nest(number) is none { return :retaken(fix, :not_saved) }
+    return :retaken(fix, @log.retake(preparation, number, fix))
   }
 
-  number = @log.add(fix, @clock?.time_at(mark.pressed_at)) catch problem {
+  number = @log.add(preparation, fix, @clock?.time_at(mark.pressed_at)) catch problem {
     return :not_saved(fix, problem)
   }
 
@@ -584,7 +587,7 @@ spec fn Driver.has_logged(self, outcome: Outcome?, retaken: Int?, earlier: NestL
 
 // True unless this call has found that the log lacked a saved change, whose pages were misread.
 spec fn was_log_complete() -> Bool {
-  every NestLog.catch_up returned missed { missed == 0 }
+  every NestLog.prepare returned preparation { preparation.correction is :unneeded }
 }
 
 spec fn Driver.keeps_up_with(self, reading: Reading) -> Bool {

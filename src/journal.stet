@@ -4,7 +4,7 @@
 // then are the old ones free, so a torn write can't touch anything that's needed. A change counts
 // from its first copy, and `restore` makes the second if a power loss came between them.
 //
-// Startup may misread any pages, so no change is made until `catch_up` has read them again.
+// Startup may misread any pages, so each change needs a `Preparation`, which reads them again.
 
 must only panic explicitly
 
@@ -23,7 +23,7 @@ pub type Journal {
   sequence: u32 = 0,  // The highest that was read or tried.
   holders: [Line?; nest_page_count] = [none; nest_page_count],  // This is none for a free page.
   pages: Pages = Pages.new(),
-  is_caught_up: Bool = false,  // This lasts until a page fails.
+  is_prepared: Bool = false,  // The last preparation still stands, as it does until a page fails.
 }
   claim every line in @lines_used..lines_per_night { @entries[line] is none }
 
@@ -47,20 +47,42 @@ fn Journal.only_copy(self, line: Line) -> Record? {
   if @holders[page + 1..].has(line) { none } else { @pages.record(page) }
 }
 
-// Takes up what earlier reads missed, since a page that was misread counts as free. Returns how
-// many pages had been missed, or 0 if they made no difference to the log.
-pub fn Journal.catch_up(edit self) -> Size {
-  claim if result == 0 { @has_log_of(old self) }
+// What had to be put right in the log, once the pages that were misread had been read.
+pub type Correction =
+  | unneeded  // No page was missed, or those that were make no difference to the log.
+  | from_one_page
+  | from_several_pages
 
-  if @is_caught_up or not pages.is_readable() { return 0 }
+// Only `prepare` makes one of these, and `commit` uses it up, so no change can skip that step.
+pub unique type Preparation { pub readonly correction: Correction, is_readable: Bool }
 
-  listed = (@earlier_nests, @lines_used, @entries)
-  missed = @read_free_pages()
+// Gets the memory ready for one change. That may correct the log, so decide on the change after it.
+pub fn Journal.prepare(edit self) -> Preparation {
+  claim if result.correction is :unneeded { @has_log_of(old self) }
+
+  if @is_prepared {
+    return Preparation { correction: :unneeded, is_readable: true }
+  }
+
+  if not pages.is_readable() {
+    return Preparation { correction: :unneeded, is_readable: false }
+  }
+
+  correction = @correct_log()
   @empty_spare_area()
-  @is_caught_up = true
-  if listed == (@earlier_nests, @lines_used, @entries) { 0 } else { missed }
+  @is_prepared = true
+  Preparation { correction, is_readable: true }
 }
 
+// Takes up what earlier reads missed, since a page that was misread counts as free.
+fn Journal.correct_log(edit self) -> Correction {
+  listed = (@earlier_nests, @lines_used, @entries)
+  missed_pages = @read_free_pages()
+  if listed == (@earlier_nests, @lines_used, @entries) { return :unneeded }
+  if missed_pages == 1 { :from_one_page } else { :from_several_pages }
+}
+
+// Moves the copies that startups made to the main area, so that later startups have room for more.
 fn Journal.empty_spare_area(edit self) {
   for page in Area.main.end..nest_page_count {
     if @holders[page] is none { continue }
@@ -124,8 +146,8 @@ fn Journal.newest(self, is_wanted: pure fn(NestPage, Change) -> Bool) -> Found? 
 }
 
 // Makes a change, and returns false if the memory won't take it. One that leaves no lines used
-// starts a new night. Call `catch_up` before deciding what the change is.
-pub fn Journal.commit(edit self, change: Change) -> Bool {
+// starts a new night.
+pub fn Journal.commit(edit self, take preparation: Preparation, change: Change) -> Bool {
   proved require change.lines_used == 0
     or (change.earlier_nests == @earlier_nests and change.lines_used >= @lines_used)
 
@@ -158,7 +180,7 @@ pub fn Journal.commit(edit self, change: Change) -> Bool {
     }
   }
 
-  if not @is_caught_up { return false }
+  if not preparation.is_readable { return false }
 
   first = @write_change(change) else return false
   second = @write_change(change)
@@ -227,7 +249,7 @@ fn Journal.try_page(edit self, page: NestPage, record: Record, edit unknown_page
     return true
   }
 
-  @is_caught_up = false
+  @is_prepared = false
   if attempt is :unknown { unknown_pages += 1 }
   false
 }

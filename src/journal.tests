@@ -39,9 +39,15 @@ fn entry(error_cm: Int) -> Entry {
 }
 
 fn Journal.set(edit self, line: Line, error_cm: Int?) -> Bool {
-  _ = @catch_up()
+  preparation = @prepare()
   lines_used = max(@lines_used, line + 1)
-  @commit(Change { earlier_nests: @earlier_nests, lines_used, line, entry: error_cm.map(entry) })
+  change = Change { earlier_nests: @earlier_nests, lines_used, line, entry: error_cm.map(entry) }
+  @commit(preparation, change)
+}
+
+fn Journal.make(edit self, change: Change) -> Bool {
+  preparation = @prepare()
+  @commit(preparation, change)
 }
 
 fn Journal.errors(self) -> List<Int> { @entries.filter_map(each => each?.fix.error_cm) }
@@ -71,7 +77,7 @@ test "a sound log is restored as it was, without a write" {
 
 test "a new night frees the last one's pages, and its records don't come back" {
   var journal = journal_of([10, 20])
-  expect journal.commit(new_night) and journal.holders.count(line => line is not none) == 2
+  expect journal.make(new_night) and journal.holders.count(line => line is not none) == 2
   expect journal.is_restored() and journal.errors().is_empty()
   expect journal.set(0, 30) and journal.is_restored() and journal.errors() == [30]
 }
@@ -89,7 +95,7 @@ test "a change that has one copy is given another at startup, and then survives 
 
 test "the record that began a night doesn't pass for a copy of one that empties its first line" {
   var journal = journal_of([10, 20])
-  expect journal.commit(new_night) and journal.set(0, 30)
+  expect journal.make(new_night) and journal.set(0, 30)
   NestMemory.writes_left = 1
   expect journal.set(0, none)
   NestMemory.writes_left = 1
@@ -103,7 +109,7 @@ test "the record that began a night doesn't pass for a copy of one that empties 
 test "a change that can't be read back fails, and doesn't turn up later" {
   var journal = journal_of([10])
   NestMemory.misreads_all = true
-  expect not journal.set(0, none) and not journal.commit(new_night) and not journal.set(1, 20)
+  expect not journal.set(0, none) and not journal.make(new_night) and not journal.set(1, 20)
   NestMemory.misreads_all = false
   expect journal.errors() == [10] and journal.is_restored()
 }
@@ -111,7 +117,7 @@ test "a change that can't be read back fails, and doesn't turn up later" {
 test "a page that's out of reach for a while can't overrule what was saved meanwhile" {
   var journal = journal_of([10, 20])
   NestMemory.writes_left = 1
-  expect if each(false, true) { journal.commit(new_night) } else { journal.set(2, 99) }
+  expect if each(false, true) { journal.make(new_night) } else { journal.set(2, 99) }
 
   NestMemory.writes_left = 2
   NestMemory.blind = 4
@@ -124,7 +130,7 @@ test "a page that's out of reach for a while can't overrule what was saved meanw
 test "a torn write can't bring back a change that was cut short and has decayed" {
   var journal = journal_of([10, 20])
   NestMemory.writes_left = 1
-  expect journal.commit(new_night)
+  expect journal.make(new_night)
   NestMemory.pages[4][each(0..64)] ^= 1
   journal = Journal.restore()
   expect journal.errors() == [10, 20]
@@ -176,8 +182,7 @@ test "a memory that can't be read at startup loses nothing, whichever read is it
   _ = journal_of([10, 20, 30])
   NestMemory.bad_reads_left = each(0..520)
   var journal = Journal.restore()
-  _ = journal.catch_up()
-  is_saved = journal.commit(Change { earlier_nests: 0, lines_used: 4, line: 3, entry: entry(40) })
+  is_saved = journal.make(Change { earlier_nests: 0, lines_used: 4, line: 3, entry: entry(40) })
 
   expect is_saved == (journal.errors() == [10, 20, 30, 40])
   NestMemory.bad_reads_left = 0
@@ -192,7 +197,7 @@ test "a sound memory is only read again for the first change" {
 
 test "a change passes over any number of worn pages that still show their old records" {
   var journal = journal_of([10, 20])
-  expect journal.commit(new_night)
+  expect journal.make(new_night)
   NestMemory.worn_pages = 4
   expect journal.set(0, 30) and journal.set(1, 40) and Journal.restore().errors() == [30, 40]
 }

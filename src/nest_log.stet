@@ -3,7 +3,7 @@
 must only panic explicitly
 
 import ./average { Fix }
-import ./journal { Journal }
+import ./journal { Journal, Preparation }
 import ./records { Change, Entry, Line }
 import ./retake { Verdict }
 
@@ -31,12 +31,11 @@ pub type NestLog { journal: Journal }
 
 pub fn NestLog.restore() -> NestLog { NestLog { journal: Journal.restore() } }
 
-// Call this before each change, which may otherwise be refused. It returns 0 if the log stays as it
-// was, or else how many pages had been misread.
-pub fn NestLog.catch_up(edit self) -> Size {
-  claim if result == 0 { @is_same_as(old self) and @size() == (old self).size() }
+// Each change takes one of these. Making it may correct the log, if pages had been misread.
+pub fn NestLog.prepare(edit self) -> Preparation {
+  claim if result.correction is :unneeded { @is_same_as(old self) and @size() == (old self).size() }
 
-  @journal.catch_up()
+  @journal.prepare()
 }
 
 pub fn NestLog.undo_refused(edit self) { @journal.undo_refused() }
@@ -75,7 +74,8 @@ pub Nests is Iterator {
 pub fn NestLog.nests(self) -> Nests { Nests { log: self, number: @journal.earlier_nests } }
 
 // Saves a new nest, and returns its number.
-pub fn NestLog.add(edit self, fix: Fix, time: Moment?) -> Int fails NotSaved {
+pub fn NestLog.add(edit self, take preparation: Preparation, fix: Fix, time: Moment?) -> Int
+    fails NotSaved {
   claim if fails { @is_same_as(old self) }
   claim if succeeds {
     result == (old self).last_number() + 1 and result == @last_number()
@@ -89,12 +89,12 @@ pub fn NestLog.add(edit self, fix: Fix, time: Moment?) -> Int fails NotSaved {
   claim (fails :log_full) == (old @journal.lines_used == 100)
 
   line = Line.of(@journal.lines_used) else fail NotSaved.log_full
-  @set(line, Entry { fix, time })
+  @set(preparation, line, Entry { fix, time })
   @last_number()
 }
 
 // Gives a nest a fresh fix, if that's of the same nest and is better.
-pub fn NestLog.retake(edit self, number: Int, fix: Fix) -> Verdict {
+pub fn NestLog.retake(edit self, take preparation: Preparation, number: Int, fix: Fix) -> Verdict {
   proved require @get(number) is not none
 
   claim result == :replaced or @is_same_as(old self)
@@ -110,11 +110,12 @@ pub fn NestLog.retake(edit self, number: Int, fix: Fix) -> Verdict {
   saved = @journal.entries[line] else panic("the nest is in the log")
   if retake.objection(saved.fix, fix) is some(objection) { return objection }
 
-  @set(line, Entry { ..saved, fix }) catch _ { return :not_saved }
+  @set(preparation, line, Entry { ..saved, fix }) catch _ { return :not_saved }
   :replaced
 }
 
-pub fn NestLog.strike_out(edit self, number: Int) fails NoSuchNest | NotSaved {
+pub fn NestLog.strike_out(edit self, take preparation: Preparation, number: Int)
+    fails NoSuchNest | NotSaved {
   claim (fails NoSuchNest) == ((old self).get(number) is none)
   claim if fails { @is_same_as(old self) }
   claim if succeeds {
@@ -125,10 +126,10 @@ pub fn NestLog.strike_out(edit self, number: Int) fails NoSuchNest | NotSaved {
 
   line = @line_of(number) else fail NoSuchNest { number }
   if @journal.entries[line] is none { fail NoSuchNest { number } }
-  @set(line, none)
+  @set(preparation, line, none)
 }
 
-pub fn NestLog.start_new_night(edit self) fails NotSaved {
+pub fn NestLog.start_new_night(edit self, take preparation: Preparation) fails NotSaved {
   claim if fails { @is_same_as(old self) }
   claim if succeeds {
     every number: Int { @get(number) is none }
@@ -136,15 +137,18 @@ pub fn NestLog.start_new_night(edit self) fails NotSaved {
 
   claim @last_number() == (old self).last_number()
 
+  // Nobody can have copied out nests that have only just turned up. But one bad page stops nothing.
+  if preparation.correction is :from_several_pages { fail NotSaved.memory_failed }
+
   earlier_nests = u32.of(@last_number()) else fail NotSaved.memory_failed
   change = Change { earlier_nests, lines_used: 0, line: 0, entry: none }
-  if not @journal.commit(change) { fail NotSaved.memory_failed }
+  if not @journal.commit(preparation, change) { fail NotSaved.memory_failed }
 }
 
-fn NestLog.set(edit self, line: Line, entry: Entry?) fails NotSaved {
+fn NestLog.set(edit self, take preparation: Preparation, line: Line, entry: Entry?) fails NotSaved {
   lines_used = max(@journal.lines_used, line + 1)
   change = Change { earlier_nests: @journal.earlier_nests, lines_used, line, entry }
-  if not @journal.commit(change) { fail NotSaved.memory_failed }
+  if not @journal.commit(preparation, change) { fail NotSaved.memory_failed }
 }
 
 pub spec fn NestLog.agrees_with(self, other: NestLog, except: Int) -> Bool {

@@ -38,16 +38,16 @@ fn Model.apply(edit self, action: Action) -> Bool {
 }
 
 fn NestLog.apply(edit self, action: Action) -> Bool {
-  _ = @catch_up()
+  preparation = @prepare()
   match action {
-    :add(fix, time) => (@add(fix, time) catch _ { return false }) == @last_number()
-    :retake(nest, fix) => @retake(nest.number, fix) == :replaced
+    :add(fix, time) => (@add(preparation, fix, time) catch _ { return false }) == @last_number()
+    :retake(nest, fix) => @retake(preparation, nest.number, fix) == :replaced
     :strike_out(number) => {
-      @strike_out(number) catch _ { return false }
+      @strike_out(preparation, number) catch _ { return false }
       true
     }
     :new_night => {
-      @start_new_night() catch _ { return false }
+      @start_new_night(preparation) catch _ { return false }
       true
     }
   }
@@ -152,8 +152,8 @@ test "records that make no sense together still give a log that can be used" (
 
   with NestMemory = edit handheld {
     var log = NestLog.restore()
-    expect log.catch_up() == 0
-    for nest in log.nests().list() { _ = log.retake(nest.number, fix) }
+    expect log.prepare().correction is :unneeded
+    for nest in log.nests().list() { _ = log.apply(:retake(nest, fix)) }
     _ = log.apply(:add(fix, none))
     expect NestLog.restore().nests().list() == log.nests().list()
   }
