@@ -12,7 +12,7 @@ must only panic explicitly
 import ./hardware { NestMemory, OrbitMemory, Receiver, Uptime }
 import ./src/average
 import ./src/budget { longest_poll_gap }
-import ./src/frames { Report, Search, satellites_for_position }
+import ./src/frames { Report, SatelliteSet, Search, satellites_for_position }
 import ./src/journal { Preparation }
 import ./src/mark { Mark, longest_mark }
 import ./src/nest_log { NestLog }
@@ -359,8 +359,13 @@ pub fn Driver.poll(edit self, now: Uptime, charge: Charge) -> Step
 
   @latest_uptime = now
   @log.undo_refused()
-  @listen(now)
+
+  saved = @orbits.maybe_loadable(@clock?.latest(now))
+  if @is_marking() { @orbits.read_others(saved) }
+  @listen(saved, now)
+
   outcome = @answer(now, charge)
+  if outcome is some(ending) { @reschedule_after(ending, now) }
 
   if @mark is some(mark) {
     @run(@search_for(mark, now), now)
@@ -374,7 +379,8 @@ pub fn Driver.poll(edit self, now: Uptime, charge: Charge) -> Step
   Step { outcome, next_poll: now + poll_interval }
 }
 
-fn Driver.listen(edit self, now: Uptime) {
+// Takes in the receiver's reports. `saved` has the satellites whose data may still be loaded.
+fn Driver.listen(edit self, saved: SatelliteSet, now: Uptime) {
   proved require now == @latest_uptime
 
   spec powered_at = (old @session)?.powered_at else now
@@ -392,10 +398,8 @@ fn Driver.listen(edit self, now: Uptime) {
   }
 
   claim if @session is some(running) { running.remembers((old @session)?.first_expiry) }
-  claim @mark?.pressed_at == (old @mark)?.pressed_at
-
-  saved = @orbits.maybe_loadable(@clock?.latest(now))
-  if @is_marking() { @orbits.read_others(saved) }
+  claim @session?.powered_at == (old @session)?.powered_at
+  claim @mark?.pressed_at == (old @mark)?.pressed_at and @mark?.retaken == (old @mark)?.retaken
 
   edit session = @session else return
 
@@ -446,16 +450,10 @@ fn Driver.answer(edit self, now: Uptime, charge: Charge) -> Outcome? {
   setback = @setback(mark, now, charge)
   if setback is none and not mark.has_enough() { return none }
 
-  @schedule.note_data(@orbits_last_for(satellites_wanted, now), @plan.dawn, now)
-
   // A few positions are better than none, and their quality says how far to trust them.
   @mark = none
-  fix = mark.fix() else {
-    @schedule.postpone(now)
-    return setback
-  }
+  fix = mark.fix() else return setback
 
-  if @session is some(session) and session.has_open_sky() { @schedule.note_open_sky() }
   preparation = @log.prepare()
   @save(preparation, mark, fix)
 }
@@ -491,6 +489,18 @@ fn Driver.setback(self, mark: Mark, now: Uptime, charge: Charge) -> Outcome? {
   session = try @session
   if session.is_unresponsive(now) { return :no_answer }
   if session.is_hopeless(mark.pressed_at, now) { :no_sky } else { none }
+}
+
+// A press or retake shows how fresh the data now is, and whether a refresh here would work.
+fn Driver.reschedule_after(edit self, outcome: Outcome, now: Uptime) {
+  @schedule.note_data(@orbits_last_for(satellites_wanted, now), @plan.dawn, now)
+  match outcome {
+    :marked(_, _) | :not_saved(_, _) | :retaken(_, _) => if @session is some(session)
+        and session.has_open_sky() {
+      @schedule.note_open_sky()
+    }
+    :no_sky | :timed_out | :no_answer | :out_of_charge => @schedule.postpone(now)
+  }
 }
 
 fn Driver.search_for(self, mark: Mark, now: Uptime) -> Search {
