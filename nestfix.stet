@@ -5,6 +5,9 @@
 
 pub module
 
+// This spells out the rules that the claims below name.
+part src/promises
+
 // The stricter line would cover the ports' providers too, and the simulator panics on purpose.
 // bench/main.stet claims that the driver itself never does.
 must only panic explicitly
@@ -247,114 +250,23 @@ pub fn Driver.poll(edit self, now: Uptime, charge: Charge) -> Step
     uses Receiver, OrbitMemory, NestMemory {
   require now >= @latest_uptime
 
-  spec powered_at = (old @session)?.powered_at else now
-
   // A position is dated by when the receiver measured it, and never by when it was read.
   claim before Mark.offer(_, position, measured_at) {
-    measured_at.micros() <= powered_at.micros() + position.stamp_ms * 999
+    measured_at.micros() <= (old self).powered_since(now).micros() + position.stamp_ms * 999
   }
 
-  // The receiver is only restarted once it has been on for almost four minutes.
-  claim if @was_restarted_since(powered_at) {
-    @session?.powered_at == now and now - powered_at >= 238s
-  }
-
-  claim last Driver.answer returned ending and ending == result.outcome
-
-  // Only `load` sends orbit data, and it's given the latest that the time can be.
+  // Expired data is never loaded, since only `load` sends any, and it's given a time that's safe.
+  // Nor is the receiver left on until what was loaded expires.
   claim never uses Receiver.write except [Orbits.load, Session.ask_for]
-  claim before Orbits.load(_, _, time) { last SkyClock.latest(_, now) returned time }
+  claim before Orbits.load(_, _, time) { is_safe_to_load_at(time, old self, now) }
+  claim @remembers_true_times(old self)
+  claim @tracks_first_expiry(old self, now)
+  claim @drops_data_before_expiry(old self, now)
 
-  // A true time isn't forgotten, and for 20 hours no false one can set the estimate back 2 min.
-  claim every known: Reading {
-    if (old self).keeps_up_with(known) { @keeps_up_with(known) }
-  }
-
-  claim before Orbits.load(_, _, time) {
-    every known: Reading {
-      if (old self).keeps_up_with(known) and known.is_recent(now) {
-        known.is_not_past(time + 2m, now)
-      }
-    }
-  }
-
-  // A refresh or a retake only goes on if the reserve will still be there at the next poll.
-  claim if @is_receiver_on() and (not @is_marking() or @mark?.retaken is not none) {
-    @plan.survives_a_second(charge, @log.size(), now)
-  }
-
-  claim if result.outcome is some(:out_of_charge) { (old @mark)?.retaken is not none }
-  claim if @is_receiver_on() { result.next_poll is some(next) and next <= now + 250ms }
-
-  // The reserve only gives up a nest's share when a nest is marked.
-  spec nests_marked = if result.outcome is some(:marked(_, _)) { 1 } else { 0 }
-  claim @plan == old @plan
-  claim if was_log_complete() { @log.size() == (old @log).size() + nests_marked }
-
-  // The log only changes as the answer says, and by then the change has been made.
-  claim if result.outcome is some(:marked(number, fix)) {
-    number == @log.last_number() and @nest(number)?.fix == fix
-  }
-
-  claim if was_log_complete() { @has_logged(result.outcome, (old @mark)?.retaken, old @log) }
-  claim if result.outcome is not some(:marked(_, _) | :not_saved(_, _) | :retaken(_, _)) {
-    was_log_complete()
-  }
-
-  // A press or retake gets one answer within 75 s of its last start. A refresh ends within 60 s.
-  claim (result.outcome is not none) == ((old self).is_marking() and not @is_marking())
-  claim if @mark is some(mark) {
-    (old @mark)?.pressed_at == mark.pressed_at and now < mark.pressed_at + 75s and @is_receiver_on()
-  }
-
-  claim if @mark is some(mark) { mark.retaken == (old @mark)?.retaken }
-  claim if @is_receiver_on() and not @is_marking() {
-    started_at = old @schedule.started_at else now
-    @schedule.started_at == started_at and now - started_at < 60s
-  }
-
-  // While calls are prompt and nothing is started over, the receiver is never on for as long as the
-  // data that it's given lasts. A start over stops mattering once the receiver is off.
-  claim if (old self).is_on_schedule() and (old self).is_prompt(now) {
-    @is_on_schedule() and now - powered_at < 4m and not @was_restarted_since(powered_at)
-  }
-
-  claim if not @is_receiver_on() { @is_on_schedule() }
-
-  // However long it's kept on, it only nears four minutes with data that outlasts the next poll.
-  claim if @session is some(session)
-      and now - session.powered_at >= 238s
-      and session.first_expiry is some(expires)
-      and @clock is some(clock) {
-    clock.latest(now + 1s) < expires
-  }
-
-  // That counts all that's loaded, and no expiry is forgotten while it stays on.
-  claim every Receiver.write(frame) returned _ {
-    frame.size == 6 or (@clock is not none and lasts_until(frame, @session?.first_expiry))
-  }
-
-  claim if old @session is some(earlier)
-      and @session is some(session)
-      and not @was_restarted_since(powered_at) {
-    session.remembers(earlier.first_expiry)
-  }
-
-  // Nobody is told that there's no sky before the receiver has had the 12 s that it may need to
-  // find the satellites where they pressed, and to read the time.
-  claim if result.outcome is some(:no_sky) {
-    old @mark is some(mark) and now - mark.pressed_at >= 12s
-  }
-
-  // The real switch follows `is_receiver_on`.
-  claim if @was_restarted_since(powered_at) {
-    Receiver.set_power.calls.map(call => call.args.is_on) == [false, true]
-  } else if @is_receiver_on() == (old self).is_receiver_on() {
-    Receiver.set_power never called
-  } else {
-    last Receiver.set_power(is_on) returned _ and is_on == @is_receiver_on()
-  }
-
+  claim @keeps_reserve(old self, result, charge, now)
+  claim @changes_log_as_answered(old self, result.outcome)
+  claim @answers_once_in_time(old self, result.outcome, now)
+  claim @is_only_on_when_needed(old self, now)
   claim terminates
 
   @latest_uptime = now
@@ -383,7 +295,7 @@ pub fn Driver.poll(edit self, now: Uptime, charge: Charge) -> Step
 fn Driver.listen(edit self, saved: SatelliteSet, now: Uptime) {
   proved require now == @latest_uptime
 
-  spec powered_at = (old @session)?.powered_at else now
+  spec powered_at = (old self).powered_since(now)
 
   claim before Mark.offer(_, position, _) {
     last Session.next_report returned some(:position(reported)) and reported == position
@@ -393,10 +305,7 @@ fn Driver.listen(edit self, saved: SatelliteSet, now: Uptime) {
   claim before SkyClock.new(reading) { is_from_last_status(reading, powered_at) }
   claim before SkyClock.correct(_, reading) { is_from_last_status(reading, powered_at) }
 
-  claim every known: Reading {
-    if (old self).keeps_up_with(known) { @keeps_up_with(known) }
-  }
-
+  claim @remembers_true_times(old self)
   claim if @session is some(running) { running.remembers((old @session)?.first_expiry) }
   claim @session?.powered_at == (old @session)?.powered_at
   claim @mark?.pressed_at == (old @mark)?.pressed_at and @mark?.retaken == (old @mark)?.retaken
@@ -514,6 +423,11 @@ fn Driver.search_for(self, mark: Mark, now: Uptime) -> Search {
 
 // Starts, continues or ends a background refresh, and returns true if one is then running.
 fn Driver.keep_refreshing(edit self, now: Uptime, charge: Charge) -> Bool {
+  claim if result {
+    started_at = old @schedule.started_at else now
+    @schedule.started_at == started_at and now - started_at < 60s
+  }
+
   is_due = @refresh_due_at(now) == now
   if @schedule.started_at is some(started_at) {
     is_over = now - started_at >= longest_refresh or @is_refresh_done(is_due, now)
@@ -575,61 +489,4 @@ fn Driver.run(edit self, search: Search, now: Uptime) {
   if @clock is some(clock) { session.load(edit @orbits, clock.latest(now)) }
   session.ask_for(search, now)
   @session = session
-}
-
-// True if the log differs from the `earlier` one just as the outcome says.
-spec fn Driver.has_logged(self, outcome: Outcome?, retaken: Int?, earlier: NestLog) -> Bool {
-  match outcome {
-    some(:marked(number, fix)) => retaken is none
-      and number == earlier.last_number() + 1
-      and number == @log.last_number()
-      and @nest(number)?.fix == fix
-      and @log.agrees_with(earlier, except: number)
-    some(:retaken(fix, :replaced)) => retaken is some(number)
-      and earlier.get(number) is some(nest)
-      and retake.objection(nest.fix, fix) is none
-      and @nest(number) == Nest { ..nest, fix }
-      and @log.last_number() == earlier.last_number()
-      and @log.agrees_with(earlier, except: number)
-    else => @log.is_same_as(earlier)
-  }
-}
-
-// True unless this call has found that the log lacked a saved change, whose pages were misread.
-spec fn was_log_complete() -> Bool {
-  every NestLog.prepare returned preparation { preparation.correction is :unneeded }
-}
-
-spec fn Driver.keeps_up_with(self, reading: Reading) -> Bool {
-  @clock is some(clock) and clock.keeps_up_with(reading)
-}
-
-spec fn Driver.was_restarted_since(self, powered_at: Uptime) -> Bool {
-  @session is some(session) and session.powered_at != powered_at
-}
-
-// True unless the receiver has been on for over a second since the last call.
-spec fn Driver.is_prompt(self, now: Uptime) -> Bool {
-  now <= sky_clock.century and (@session is none or now <= @latest_uptime + 1s)
-}
-
-// Unless something is started over, the receiver stays on for at most a press, then a refresh, and
-// then a press that joins it.
-spec fn Driver.is_on_schedule(self) -> Bool {
-  session = @session
-    else return @schedule.started_at is none and (@mark?.pressed_at else 0s) <= @latest_uptime
-
-  match (@schedule.started_at, @mark?.pressed_at) {
-    (none, some(press)) => press <= session.powered_at and @latest_uptime < press + 75s
-    (some(refresh), none) => refresh < session.powered_at + 76s and @latest_uptime < refresh + 60s
-    (some(refresh), some(press)) =>
-      refresh < session.powered_at + 76s and press < refresh + 61s and @latest_uptime < press + 75s
-    (none, none) => false
-  }
-}
-
-spec fn is_from_last_status(reading: Reading, powered_at: Uptime) -> Bool {
-  last Session.next_report returned some(:status(status))
-    and status.time == reading.time
-    and reading.read_at.micros() <= powered_at.micros() + status.stamp_ms * 999
 }
