@@ -21,7 +21,7 @@ import ./src/mark { Mark, longest_mark }
 import ./src/nest_log { NestLog }
 import ./src/orbits { Orbits, lasts_until }
 import ./src/retake
-import ./src/schedule { Schedule, longest_refresh, satellites_wanted, shortest_rest }
+import ./src/schedule { Ending, Schedule, longest_refresh, satellites_wanted, shortest_rest }
 import ./src/session { Session, bytes_per_poll }
 import ./src/sky_clock { Reading, SkyClock }
 
@@ -277,7 +277,7 @@ pub fn Driver.poll(edit self, now: Uptime, charge: Charge) -> Step
   @listen(saved, now)
 
   outcome = @answer(now, charge)
-  if outcome is some(ending) { @reschedule_after(ending, now) }
+  if outcome is some(given) { @reschedule_after(given, now) }
 
   if @mark is some(mark) {
     @run(@search_for(mark, now), now)
@@ -432,7 +432,7 @@ fn Driver.keep_refreshing(edit self, now: Uptime, charge: Charge) -> Bool {
   if @schedule.started_at is some(started_at) {
     is_over = now - started_at >= longest_refresh or @is_refresh_done(is_due, now)
     if is_over or not @can_spare(longest_poll_gap, charge, now) {
-      @schedule.finish(is_due, @has_downloaded_any(), now)
+      @schedule.finish(Ending { is_still_due: is_due, has_downloaded: @has_downloaded_any() }, now)
     }
   } else if is_due and now >= @schedule.rests_until {
     // Half a download is worth nothing, so we only begin what we can afford to finish.

@@ -1,6 +1,8 @@
+const fell_short = Ending { is_still_due: true, has_downloaded: true }
+
 test "data that needs no refresh shortens both the rest that's running and the next" {
   var schedule = Schedule.new()
-  for _ in 0..3 { schedule.finish(true, true, 1h) }
+  for _ in 0..3 { schedule.finish(fell_short, 1h) }
 
   (life, dawn, rest) = each(
     (19m, 12h, 5m),
@@ -13,6 +15,6 @@ test "data that needs no refresh shortens both the rest that's running and the n
 
   schedule.note_data(life, dawn, 1h)
   expect schedule.rests_until == 1h + rest
-  schedule.finish(true, true, 2h)
+  schedule.finish(fell_short, 2h)
   expect schedule.rests_until == 2h + rest
 }
