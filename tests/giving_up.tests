@@ -7,7 +7,7 @@ type Past = no_data | fresh_data | power_loss | long_power_loss
 
 // A rig whose next poll begins a refresh, unless its data is known to be fresh.
 fn rig_after(past: Past) -> Rig {
-  var rig = if past is :no_data { Rig.new() } else { Rig.warmed_up() }
+  var rig = if past is :no_data { Rig.new() } else { Rig.after_first_nest() }
   match past {
     :no_data | :fresh_data => {}
     :power_loss => rig.lose_power(1m)

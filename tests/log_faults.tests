@@ -18,7 +18,7 @@ fn Rig.attempt(edit self, change: Change) {
 }
 
 fn handheld_with(count: Int) -> (Handheld, List<Nest>) {
-  var rig = Rig.ready()
+  var rig = Rig.after_first_refresh()
   nests = List.filled_by(count, at => if at == count - 1 {
     rig.mark_fair_nest()
   } else {
@@ -33,19 +33,19 @@ fn handheld_with(count: Int) -> (Handheld, List<Nest>) {
 // before the change or after it. `then` gets the handheld as each cut left it. Returns how many
 // bytes the whole change writes.
 fn cut_at_each_byte(start: Handheld, change: Change, then: fn(Handheld)) -> Int {
-  var whole = Rig.on(start)
+  var whole = Rig.restarted(start)
   earlier = whole.log()
   whole.attempt(change)
   later = whole.log()
 
   size = whole.handheld.nest_bytes_written - start.nest_bytes_written
   for cut in 0..=size {
-    var rig = Rig.on(start)
+    var rig = Rig.restarted(start)
     rig.handheld.cut_power_after(cut)
     rig.attempt(change)
     expect rig.handheld.is_power_cut()
 
-    log = Rig.on(rig.handheld).log()
+    log = Rig.restarted(rig.handheld).log()
     expect (log == earlier and cut < size) or (log == later and (cut > 0 or size == 0))
     then(rig.handheld)
   }
@@ -58,9 +58,9 @@ test "a power cut at any byte of a change, and then of startup, leaves the log b
   change = each(Change.all)
   start = handheld_with(3).0
   expect cut_at_each_byte(start, change, handheld => {
-    restarted = Rig.on(handheld)
+    restarted = Rig.restarted(handheld)
     for cut in 0..restarted.handheld.nest_bytes_written - handheld.nest_bytes_written {
-      expect Rig.on(Rig.on(handheld, cut).handheld).log() == restarted.log()
+      expect Rig.restarted(Rig.restarted(handheld, cut).handheld).log() == restarted.log()
     }
   }) == 128
 }
@@ -69,7 +69,7 @@ test "so does a second cut, at any byte of the next driver's first change" {
   set_time_limit(120s)
   (first, second) = (each(Change.all), each(Change.all))
   _ = cut_at_each_byte(handheld_with(3).0, first, handheld => {
-    _ = cut_at_each_byte(Rig.on(handheld).handheld, second, _ => {})
+    _ = cut_at_each_byte(Rig.restarted(handheld).handheld, second, _ => {})
   })
 }
 
@@ -86,7 +86,7 @@ test "any one page of a full log can be overwritten, and nothing is lost or stop
       else => handheld.nest_pages[page] = full.nest_pages[(page + 1 + rng.below(255)) % 256]
     }
 
-    var rig = Rig.on(handheld)
+    var rig = Rig.restarted(handheld)
     expect rig.log() == nests
     :retaken(good, :replaced) = rig.retake(100) else panic("the fix wasn't replaced")
     expect good.quality == :good
@@ -102,7 +102,7 @@ test "any one page of a full log can be overwritten, and nothing is lost or stop
 
 test "a page that takes no writes doesn't stop 100 nests from being saved" {
   set_time_limit(120s)
-  var rig = Rig.ready()
+  var rig = Rig.after_first_refresh()
   rig.handheld.stuck_nest_page = each(0..256)
   nests = List.filled_by(100, _ => rig.mark_nest())
   expect nests.map(nest => nest.number) == List.filled_by(100, at => at + 1)
@@ -122,7 +122,7 @@ test "with many bad pages, the nests that can be read keep their numbers" (seed:
   readable = nests.filter(
     nest => not spoiled.has(2 * nest.number - 2) or not spoiled.has(2 * nest.number - 1)
   )
-  var rig = Rig.on(handheld)
+  var rig = Rig.restarted(handheld)
   expect rig.log() == readable
   added = rig.mark_nest()
   expect readable.all(nest => nest.number < added.number) and rig.log() == readable + [added]

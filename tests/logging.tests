@@ -5,7 +5,7 @@ import random
 import ./rig { Rig, is_at }
 
 test "each fix is saved as the next nest, and is still there after a power loss" {
-  var rig = Rig.ready()
+  var rig = Rig.after_first_refresh()
   first = rig.mark_nest()
   rig.handheld.cover = :forest
   expect rig.mark().0 == :no_sky
@@ -27,7 +27,7 @@ test "a nest has the time of its press, though the time is only read afterward" 
 }
 
 test "a poor fix is a nest" {
-  var rig = Rig.ready()
+  var rig = Rig.after_first_refresh()
   rig.driver.press(rig.handheld.uptime())
   _ = rig.poll()
   rig.wait(3s)
@@ -36,7 +36,7 @@ test "a poor fix is a nest" {
 }
 
 test "a number that's far out of range names no nest" {
-  var rig = Rig.ready()
+  var rig = Rig.after_first_refresh()
   _ = rig.mark_nest()
   number = each(Int.min_value(), -1, 0, 2, 101, Int.max_value())
   expect rig.driver.nest(number) is none
@@ -46,7 +46,7 @@ test "a number that's far out of range names no nest" {
 test "a memory of random bytes is an empty log, and one that drops writes saves nothing" (
   seed: Int,
 ) {
-  var rig = Rig.ready(), rng = random.new(seed)
+  var rig = Rig.after_first_refresh(), rng = random.new(seed)
   for edit page in rig.handheld.nest_pages {
     for edit byte in page { byte = u8(rng.below(256)) }
   }
@@ -68,7 +68,7 @@ test "a memory of random bytes is an empty log, and one that drops writes saves 
 }
 
 test "numbers carry on past a striking out, a new night and power losses" {
-  var rig = Rig.ready()
+  var rig = Rig.after_first_refresh()
   nests = [rig.mark_nest(), rig.mark_nest(), rig.mark_nest()]
   rig.strike_out(3)
   expect rig.log() == nests[..2] and rig.driver.reserved_nests() == 18
@@ -91,7 +91,7 @@ test "numbers carry on past a striking out, a new night and power losses" {
 }
 
 test "a nest can't be struck out while a press waits" {
-  var rig = Rig.ready()
+  var rig = Rig.after_first_refresh()
   first = rig.mark_nest()
   rig.driver.press(rig.handheld.uptime())
   expect rig.strike_out(1) fails AlreadyMarking {}
@@ -99,7 +99,7 @@ test "a nest can't be struck out while a press waits" {
 }
 
 test "a night holds 100 nests, counting those that were struck out" {
-  var rig = Rig.ready()
+  var rig = Rig.after_first_refresh()
   for _ in 0..100 { rig.strike_out(rig.mark_nest().number) }
   if each(false, true) { rig.lose_power(1m) }
   expect rig.mark().0 is :not_saved(fix, :log_full) and is_at(fix, rig.handheld.place)

@@ -13,7 +13,7 @@ test "the first nest takes a full search, and the next a warm start" {
 }
 
 test "under palms, saved orbit data gives a fair fix" {
-  var rig = Rig.warmed_up()
+  var rig = Rig.after_first_nest()
   rig.handheld.cover = :palms
   (outcome, took) = rig.mark()
   expect outcome is :marked(_, fix) and fix.quality == :fair and fix.positions == 10
@@ -28,7 +28,7 @@ test "with no orbit data, a search under trees is abandoned after one sweep" {
 }
 
 test "under palms, last night's data only holds a search until the time is known" {
-  var rig = Rig.warmed_up()
+  var rig = Rig.after_first_nest()
   rig.lose_power(24h)
   rig.handheld.cover = :palms
   expect rig.mark() == (:no_sky, 12s + 5s)
@@ -36,7 +36,7 @@ test "under palms, last night's data only holds a search until the time is known
 }
 
 test "in the forest, a warm start widens to a full search and is then abandoned" {
-  var rig = Rig.warmed_up()
+  var rig = Rig.after_first_nest()
   rig.handheld.cover = :forest
   expect rig.mark() == (:no_sky, 21s)
   expect not rig.handheld.is_powered()
@@ -54,7 +54,7 @@ test "four satellites are enough for a full search and then a warm start, and th
 }
 
 test "a fix that's cut short is returned as poor" {
-  var rig = Rig.warmed_up()
+  var rig = Rig.after_first_nest()
   rig.driver.press(rig.handheld.uptime())
   _ = rig.poll()
   rig.wait(3s)
@@ -84,7 +84,7 @@ test "a receiver that ignores its commands is turned off" {
 }
 
 test "lost commands and orbit data are sent again" {
-  var rig = Rig.warmed_up()
+  var rig = Rig.after_first_nest()
   pressed_at = rig.handheld.uptime()
   rig.handheld.command_loss_rate = 1.0
   rig.driver.press(pressed_at)
@@ -101,14 +101,14 @@ test "a second press is refused until the first is answered" {
 }
 
 test "after a power loss, saved data is restored as soon as the time is known" {
-  var rig = Rig.warmed_up()
+  var rig = Rig.after_first_nest()
   rig.lose_power(10m)
   (outcome, took) = rig.mark()
   expect outcome is :marked(_, _) and took == 11s
 }
 
 test "under palms after a power loss, three lost reports don't cost the nest" {
-  var rig = Rig.warmed_up()
+  var rig = Rig.after_first_nest()
   rig.lose_power(1m)
   rig.handheld.cover = :palms
   rig.driver.press(0s)
@@ -122,7 +122,7 @@ test "under palms after a power loss, three lost reports don't cost the nest" {
 }
 
 test "data that expired or decayed while the power was off is downloaded again" {
-  var rig = Rig.warmed_up()
+  var rig = Rig.after_first_nest()
   is_decayed = each(false, true)
   if is_decayed {
     for edit page in rig.handheld.pages { page[20] ^= 1 }

@@ -87,7 +87,7 @@ test "a new night is refused once, if it would clear nests that weren't listed" 
 }
 
 test "a retake doesn't bring back a nest whose striking out was misread" {
-  var rig = Rig.ready()
+  var rig = Rig.after_first_refresh()
   rig.strike_out(rig.mark_fair_nest().number)
   rig.restart_misreading([2, 3])
   expect rig.retake(1) is :retaken(_, :not_saved) and rig.log().is_empty()

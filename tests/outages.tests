@@ -10,7 +10,7 @@ unique type Volunteer { rig: Rig, nests: List<Nest> = [], last_number: Int = 0, 
 
 // Begins with a log that has had any changes, and bad reads that are blank or random.
 fn Volunteer.new(seed: Int) -> Volunteer {
-  var rng = random.new(seed), rig = Rig.ready()
+  var rng = random.new(seed), rig = Rig.after_first_refresh()
   filler = [some(u8(0xff)), some(u8(0)), none][rng.below(3)]
   for edit byte in rig.handheld.bad_read { byte = filler else u8(rng.below(256)) }
 

@@ -233,7 +233,7 @@ test "a press that's just out of the forest gets a fix, though the refresh found
 }
 
 test "a failed press puts a refresh off until a press hears four strong signals" {
-  var rig = Rig.warmed_up()
+  var rig = Rig.after_first_nest()
   rig.wait(100m)
   rig.driver.plan.dawn = 12h
   rig.handheld.cover = :forest
@@ -282,7 +282,7 @@ test "a refresh isn't begun or retried at dawn, or after it" {
 }
 
 test "after a power loss, a refresh can use the shares of the nests in the log" {
-  var rig = Rig.ready()
+  var rig = Rig.after_first_refresh()
   for _ in 0..3 { _ = rig.mark_nest() }
   rig.lose_power(12h)
   rig.driver.plan.dawn = 1h
@@ -293,7 +293,7 @@ test "after a power loss, a refresh can use the shares of the nests in the log" 
 }
 
 test "a refresh stops at the next poll if a striking out or a new night leaves no room for it" {
-  var rig = Rig.ready()
+  var rig = Rig.after_first_refresh()
   _ = rig.mark_nest()
   rig.lose_power(12h)
   rig.driver.plan.dawn = 1h

@@ -2,7 +2,7 @@ import nestfix { AlreadyMarking, LowCharge, Nest, Plan }
 import ./rig { Rig, is_at }
 
 test "a retake only replaces a fix with a better one from the same place" {
-  var rig = Rig.ready()
+  var rig = Rig.after_first_refresh()
   first = rig.mark_fair_nest()
   expect first.number == 1 and rig.driver.reserved_nests() == 19
 
@@ -31,7 +31,7 @@ test "a retake only replaces a fix with a better one from the same place" {
 }
 
 test "a better fix that the memory won't take changes nothing" {
-  var rig = Rig.ready()
+  var rig = Rig.after_first_refresh()
   first = rig.mark_fair_nest()
   rig.handheld.drops_nest_writes = true
   expect rig.retake(1) is :retaken(fix, :not_saved) and fix.quality == :good
@@ -39,7 +39,7 @@ test "a better fix that the memory won't take changes nothing" {
 }
 
 test "nothing else can begin while a retake waits, and a retake can't while a press does" {
-  var rig = Rig.ready()
+  var rig = Rig.after_first_refresh()
   first = rig.mark_nest()
   if each(false, true) { rig.begin_retake(1) } else { rig.driver.press(rig.handheld.uptime()) }
   expect rig.driver.press(rig.handheld.uptime()) fails AlreadyMarking {}
@@ -51,7 +51,7 @@ test "nothing else can begin while a retake waits, and a retake can't while a pr
 
 // One nest is in the log, no refresh is due, and dawn is an hour away.
 fn rig_with_two_nests_to_go() -> Rig {
-  var rig = Rig.ready()
+  var rig = Rig.after_first_refresh()
   _ = rig.mark_fair_nest()
   now = rig.handheld.uptime()
   rig.driver.plan = Plan { nests: 3, dawn: now + 1h, idle_microamps: 400 }

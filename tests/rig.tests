@@ -2,9 +2,11 @@
 
 import nestfix { Driver, Fix, Nest, Outcome, Charge, Plan, milliamp_hour }
 import /hardware { NestMemory, NestPage, OrbitMemory, Receiver, Uptime, nest_page_count }
-import /simulator { Handheld, Place }
+import /simulator { Handheld, Place, idle_microamps }
 
 pub const all_nest_pages: List<NestPage> = List.filled_by(nest_page_count, page => page)
+
+const usual_nests: u32 = 20
 
 pub unique data Rig {
   handheld: Handheld,
@@ -13,38 +15,42 @@ pub unique data Rig {
   lateness: Duration = 0s,
 }
 
+fn start_driver(edit handheld: Handheld, plan: Plan) -> Driver {
+  with Receiver, OrbitMemory, NestMemory = edit handheld { Driver.new(plan) }
+}
+
+fn Rig.start(take handheld: Handheld, dawn: Uptime = 0s, nests: u32 = usual_nests) -> Rig {
+  driver = start_driver(edit handheld, Plan { nests, dawn, idle_microamps })
+  Rig { handheld, driver }
+}
+
 // Unless it's given a later dawn, a rig makes no background refreshes.
 pub fn Rig.new(
   dawn: Uptime = 0s,
-  nests: u32 = 20,
+  nests: u32 = usual_nests,
   charge: Charge = 100 * milliamp_hour,
   seed: Int = 0,
 ) -> Rig {
-  var handheld = Handheld.new(charge, seed)
-  plan = Plan { nests, dawn, idle_microamps: simulator.idle_microamps }
-  driver = with Receiver, OrbitMemory, NestMemory = edit handheld { Driver.new(plan) }
-  Rig { handheld, driver }
+  Rig.start(Handheld.new(charge, seed), dawn, nests)
 }
 
-// A new driver on a handheld whose power has been off, and may be cut again as the driver starts.
-pub fn Rig.on(take handheld: Handheld, cut_after: Size? = none) -> Rig {
+// A new rig on a handheld whose power has been off, and may be cut again as the driver starts.
+pub fn Rig.restarted(take handheld: Handheld, cut_after: Size? = none) -> Rig {
   handheld.lose_power(1s)
   if cut_after is some(bytes) { handheld.cut_power_after(bytes) }
-  plan = Plan { nests: 20, dawn: 0s, idle_microamps: simulator.idle_microamps }
-  driver = with Receiver, OrbitMemory, NestMemory = edit handheld { Driver.new(plan) }
-  Rig { handheld, driver }
+  Rig.start(handheld)
 }
 
-// A rig that has fresh orbit data, and is asleep.
-pub fn Rig.warmed_up() -> Rig {
+// A rig that's asleep, with nest 1 in its log and the fresh orbit data which that press fetched.
+pub fn Rig.after_first_nest() -> Rig {
   var rig = Rig.new()
   _ = rig.mark()
   rig.wait(2m)
   rig
 }
 
-// A rig that has fresh orbit data, and a nest memory that's blank.
-pub fn Rig.ready() -> Rig {
+// A rig that's asleep, with a blank nest memory and orbit data that lasts until its dawn at 1h.
+pub fn Rig.after_first_refresh() -> Rig {
   var rig = Rig.new(dawn: 1h)
   rig.wait(2m)
   rig
@@ -131,10 +137,11 @@ pub fn Rig.answer(edit self) -> Outcome {
   }
 }
 
+// Starts a new driver after the outage, with the same plan and the same moment for dawn.
 pub fn Rig.lose_power(edit self, outage: Duration) {
   plan = Plan { ..@driver.plan, dawn: max(@driver.plan.dawn - @handheld.uptime() - outage, 0s) }
   @handheld.lose_power(outage)
-  @driver = with Receiver, OrbitMemory, NestMemory = edit @handheld { Driver.new(plan) }
+  @driver = start_driver(edit @handheld, plan)
   @next_poll = 0s
 }
 

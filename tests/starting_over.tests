@@ -17,7 +17,7 @@ test "starting over doesn't pay for a cold start twice, and the nest has the new
 }
 
 test "starting over drops the positions so far, whether or not they've been read" {
-  var rig = Rig.ready()
+  var rig = Rig.after_first_refresh()
   pressed_at = rig.handheld.uptime()
   rig.begin_press()
   rig.wait(each(4.5s, 3.75s, 0s))
@@ -31,7 +31,7 @@ test "starting over drops the positions so far, whether or not they've been read
 }
 
 test "a press that's started over twice gets one answer, and uses one number" {
-  var rig = Rig.ready()
+  var rig = Rig.after_first_refresh()
   rig.handheld.cover = :palms
   pressed_at = rig.handheld.uptime()
   rig.begin_press()
@@ -50,7 +50,7 @@ test "a press that's started over twice gets one answer, and uses one number" {
 test "in the forest, the search is chosen and given up on as for a press made at the start over" {
   // With orbit data, the sweep comes after another 6 s of warm start.
   (has_data, expected) = each((false, 25s), (true, 31s))
-  var rig = if has_data { Rig.ready() } else { Rig.new() }
+  var rig = if has_data { Rig.after_first_refresh() } else { Rig.new() }
   rig.handheld.cover = :forest
   pressed_at = rig.handheld.uptime()
   rig.begin_press()
@@ -92,7 +92,7 @@ test "starting over doesn't keep a silent receiver on" {
 }
 
 test "a retake that's started over is still of the same nest" {
-  var rig = Rig.ready()
+  var rig = Rig.after_first_refresh()
   first = rig.mark_fair_nest()
   rig.handheld.place.latitude += hundred_meters
   began_at = rig.handheld.uptime()
@@ -108,7 +108,7 @@ test "a retake that's started over is still of the same nest" {
 }
 
 test "a retake is started over without 76 s of charge, but never spends the reserve" {
-  var rig = Rig.ready()
+  var rig = Rig.after_first_refresh()
   first = rig.mark_fair_nest()
   rig.driver.plan.dawn = 0s
   reserve = 19 * 76 * 25_400
@@ -130,7 +130,7 @@ test "a retake is started over without 76 s of charge, but never spends the rese
 }
 
 test "starting over is refused before any press, and just after an answer" {
-  var rig = Rig.ready()
+  var rig = Rig.after_first_refresh()
   if each(false, true) { _ = rig.mark_nest() }
   nests = rig.log()
   expect rig.start_over() fails NotMarking {}
@@ -148,7 +148,7 @@ test "starting over is refused during a refresh, which ends when it would have" 
 }
 
 test "nothing else can begin until a press that was started over is answered" {
-  var rig = Rig.ready()
+  var rig = Rig.after_first_refresh()
   _ = rig.mark_nest()
   rig.begin_press()
   rig.wait(1.5s)
