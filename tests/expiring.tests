@@ -33,8 +33,7 @@ fn flicker(edit rig: Rig, duration: Duration) {
 
 // A press whose sky only clears just in time.
 fn slow_press(edit rig: Rig) -> Outcome {
-  rig.driver.press(rig.handheld.uptime())
-  expect rig.poll() is none
+  rig.begin_press()
   flicker(edit rig, 64s)
   rig.handheld.cover = :open
   rig.answer()

@@ -35,7 +35,7 @@ test "with saved data, dropouts of up to three seconds don't spoil a fix" (drops
   rig.handheld.cover = each(Cover.open, :palms)
   rig.wait(each(0s, 9s))  // After a power loss, a later press joins the refresh.
 
-  rig.driver.press(rig.handheld.uptime())
+  rig.begin_press()
   var outcome = rig.poll(), second = 0, dropped = 0
   while outcome is none {
     dropped = if dropped < 3 and drops.get(second) == true { dropped + 1 } else { 0 }

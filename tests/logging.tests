@@ -28,8 +28,7 @@ test "a nest has the time of its press, though the time is only read afterward" 
 
 test "a poor fix is a nest" {
   var rig = Rig.after_first_refresh()
-  rig.driver.press(rig.handheld.uptime())
-  _ = rig.poll()
+  rig.begin_press()
   rig.wait(3s)
   rig.handheld.cover = :forest
   expect rig.answer() is :marked(1, fix) and fix.quality == :poor and rig.driver.nest(1)?.fix == fix
@@ -62,7 +61,7 @@ test "a memory of random bytes is an empty log, and one that drops writes saves 
   expect rig.start_new_night() fails :memory_failed
   expect rig.log() == [first] and rig.driver.reserved_nests() == 19
 
-  rig.handheld.drops_nest_writes = false
+  rig.mend_nest_memory()
   rig.lose_power(1m)
   expect rig.log() == [first] and rig.mark_nest().number == 2
 }
@@ -85,7 +84,7 @@ test "numbers carry on past a striking out, a new night and power losses" {
   expect rig.log().is_empty() and rig.driver.reserved_nests() == 20
   expect rig.strike_out(4) fails NoSuchNest { number: 4 }
 
-  rig.driver.press(rig.handheld.uptime())
+  rig.begin_press()
   expect rig.start_new_night() fails AlreadyMarking {}
   expect rig.answer() is :marked(5, _)
 }
@@ -93,7 +92,7 @@ test "numbers carry on past a striking out, a new night and power losses" {
 test "a nest can't be struck out while a press waits" {
   var rig = Rig.after_first_refresh()
   first = rig.mark_nest()
-  rig.driver.press(rig.handheld.uptime())
+  rig.begin_press()
   expect rig.strike_out(1) fails AlreadyMarking {}
   expect rig.log() == [first]
 }

@@ -55,8 +55,7 @@ test "four satellites are enough for a full search and then a warm start, and th
 
 test "a fix that's cut short is returned as poor" {
   var rig = Rig.after_first_nest()
-  rig.driver.press(rig.handheld.uptime())
-  _ = rig.poll()
+  rig.begin_press()
   rig.wait(3s)
   rig.handheld.cover = :forest
   expect rig.answer() is :marked(_, fix) and fix.positions == 1 and fix.quality == :poor
@@ -64,14 +63,8 @@ test "a fix that's cut short is returned as poor" {
 
 test "signals that keep fading are given up on at the deadline" {
   var rig = Rig.new()
-  rig.driver.press(0s)
-  for _ in 0..3 {
-    rig.wait(20s)
-    rig.handheld.cover = :palms
-    rig.wait(2s)
-    rig.handheld.cover = :open
-  }
-
+  rig.begin_press()
+  rig.wait_while_fading(66s, open: 20s, faded: 2s)
   expect rig.answer() == :timed_out
   expect rig.handheld.powered_time == 75s and not rig.handheld.is_powered()
 }
@@ -87,7 +80,7 @@ test "lost commands and orbit data are sent again" {
   var rig = Rig.after_first_nest()
   pressed_at = rig.handheld.uptime()
   rig.handheld.command_loss_rate = 1.0
-  rig.driver.press(pressed_at)
+  rig.begin_press()
   _ = rig.poll()
   rig.handheld.command_loss_rate = 0.0
   expect rig.answer() is :marked(_, _)
@@ -96,8 +89,8 @@ test "lost commands and orbit data are sent again" {
 
 test "a second press is refused until the first is answered" {
   var rig = Rig.new()
-  rig.driver.press(0s)
-  expect rig.driver.press(0s) fails AlreadyMarking {}
+  rig.begin_press()
+  expect rig.begin_press() fails AlreadyMarking {}
 }
 
 test "after a power loss, saved data is restored as soon as the time is known" {
@@ -111,7 +104,7 @@ test "under palms after a power loss, three lost reports don't cost the nest" {
   var rig = Rig.after_first_nest()
   rig.lose_power(1m)
   rig.handheld.cover = :palms
-  rig.driver.press(0s)
+  rig.begin_press()
   rig.wait(11s)
 
   // The first of these would have given the time, and let the saved data be loaded.

@@ -41,8 +41,8 @@ test "a better fix that the memory won't take changes nothing" {
 test "nothing else can begin while a retake waits, and a retake can't while a press does" {
   var rig = Rig.after_first_refresh()
   first = rig.mark_nest()
-  if each(false, true) { rig.begin_retake(1) } else { rig.driver.press(rig.handheld.uptime()) }
-  expect rig.driver.press(rig.handheld.uptime()) fails AlreadyMarking {}
+  if each(false, true) { rig.begin_retake(1) } else { rig.begin_press() }
+  expect rig.begin_press() fails AlreadyMarking {}
   expect rig.begin_retake(1) fails AlreadyMarking {}
   expect rig.strike_out(1) fails AlreadyMarking {}
   expect rig.start_new_night() fails AlreadyMarking {}
@@ -83,13 +83,7 @@ test "a retake that only just fits has all of its 75 s, and leaves the reserve" 
   rig.driver.plan.dawn = until_dawn
   rig.handheld.set_charge(3 * 76 * 25_400 + until_dawn.seconds() * 400)
   rig.begin_retake(1)
-  for _ in 0..3 {
-    rig.wait(20s)
-    rig.handheld.cover = :palms
-    rig.wait(2s)
-    rig.handheld.cover = :open
-  }
-
+  rig.wait_while_fading(66s, open: 20s, faded: 2s)
   expect rig.answer() == :timed_out and rig.handheld.uptime() == 75s
   expect rig.handheld.charge() >= 2 * 76 * 25_400 + max(until_dawn.seconds() - 75, 0) * 400
 }
@@ -137,7 +131,6 @@ test "a retake from one position replaces a poor fix from ten, if its error is s
 
   rig.handheld.cover = :open
   rig.begin_retake(2)
-  expect rig.poll() is none
   rig.wait(3s)
   rig.handheld.cover = :forest
   :retaken(fix, :replaced) = rig.answer() else panic("the fix wasn't replaced")

@@ -75,10 +75,21 @@ pub fn Rig.wait(edit self, duration: Duration) {
   @handheld.sleep_until(end)
 }
 
+// Waits under a sky that's `open` and then `faded` in turn, counting from an uptime of 0, and
+// leaves it open. No download ends unless it's open for 30 s at a time.
+pub fn Rig.wait_while_fading(edit self, duration: Duration, open: Duration, faded: Duration) {
+  for _ in 0..duration.seconds() {
+    @handheld.cover = if @handheld.uptime() % (open + faded) < open { :open } else { :palms }
+    @wait(1s)
+  }
+
+  @handheld.cover = :open
+}
+
 // Presses the button, and returns the outcome and how long it took.
 pub fn Rig.mark(edit self) -> (Outcome, Duration) {
   pressed_at = @handheld.uptime()
-  @driver.press(pressed_at)
+  @begin_press()
   (@answer(), @handheld.uptime() - pressed_at)
 }
 
@@ -100,17 +111,19 @@ pub fn Rig.mark_fair_nest(edit self) -> Nest {
   nest
 }
 
-pub fn Rig.begin_retake(edit self, number: Int) {
-  @driver.retake(number, @handheld.uptime(), @handheld.charge())
-}
-
 pub fn Rig.retake(edit self, number: Int) -> Outcome {
   @begin_retake(number)
   @answer()
 }
 
+// Each of these three makes a poll due at once, which `wait` or `answer` will then make.
 pub fn Rig.begin_press(edit self) {
   @driver.press(@handheld.uptime())
+  @next_poll = @handheld.uptime()
+}
+
+pub fn Rig.begin_retake(edit self, number: Int) {
+  @driver.retake(number, @handheld.uptime(), @handheld.charge())
   @next_poll = @handheld.uptime()
 }
 
@@ -145,8 +158,11 @@ pub fn Rig.lose_power(edit self, outage: Duration) {
   @next_poll = 0s
 }
 
-// Has every page of the nest memory give good reads and take writes again.
+// Has every page of the nest memory give good reads and take writes again. Torn writes and power
+// cuts aren't the nest memory's own faults, and stay as they are.
 pub fn Rig.mend_nest_memory(edit self) {
+  @handheld.stuck_nest_page = none
+  @handheld.drops_nest_writes = false
   @handheld.unreadable_nest_pages = []
   @handheld.loose_nest_pages = []
   @handheld.nest_writes_until_loose = none

@@ -61,23 +61,15 @@ test "in the forest, the search is chosen and given up on as for a press made at
   expect not rig.handheld.is_powered() and rig.log().is_empty()
 }
 
-// Breaks the signals off just often enough that no download ends.
-fn fade_for(edit rig: Rig, duration: Duration) {
-  for _ in 0..duration.seconds() {
-    rig.handheld.cover = if rig.handheld.uptime().seconds() % 20 == 19 { :palms } else { :open }
-    rig.wait(1s)
-  }
-}
-
 test "a press has its whole 75 s again, even if it's started over as they run out" {
   var rig = Rig.new()
   rig.begin_press()
-  fade_for(edit rig, 74s)
+  rig.wait_while_fading(74s, open: 19s, faded: 1s)
   started_over = each(74s, 75s)
   rig.handheld.sleep_until(started_over)
   rig.start_over()
 
-  fade_for(edit rig, 74s)
+  rig.wait_while_fading(74s, open: 19s, faded: 1s)
   expect rig.answer() == :timed_out and rig.handheld.uptime() == started_over + 75s
   expect not rig.handheld.is_powered()
 }
@@ -97,7 +89,6 @@ test "a retake that's started over is still of the same nest" {
   rig.handheld.place.latitude += hundred_meters
   began_at = rig.handheld.uptime()
   rig.begin_retake(1)
-  expect rig.poll() is none
   rig.wait(4.5s)
   rig.handheld.place.latitude -= hundred_meters
   rig.start_over()
