@@ -3,31 +3,8 @@
 import nestfix { Nest }
 import random
 import /simulator { Handheld }
+import ./changes { Change, try_change }
 import ./rig { Rig, is_at }
-
-type Change = mark | retake | strike_out | new_night
-
-// After a power cut the driver's answer is never seen, so the log is all that's checked.
-fn Rig.attempt(edit self, change: Change) {
-  match change {
-    :mark => _ = @mark()
-    :retake => _ = @retake(3) catch _ { return }
-    :strike_out => @strike_out(2) catch _ {}
-    :new_night => @start_new_night() catch _ {}
-  }
-}
-
-fn handheld_with(count: Int) -> (Handheld, List<Nest>) {
-  var rig = Rig.after_first_refresh()
-  nests = List.filled_by(count, at => if at == count - 1 {
-    rig.mark_fair_nest()
-  } else {
-    rig.mark_nest()
-  })
-
-  expect nests.map(nest => nest.number) == List.filled_by(count, at => at + 1)
-  (rig.handheld, nests)
-}
 
 // Cuts the power at each byte that a change writes, and checks that a new driver lists the log from
 // before the change or after it. `then` gets the handheld as each cut left it. Returns how many
@@ -35,14 +12,14 @@ fn handheld_with(count: Int) -> (Handheld, List<Nest>) {
 fn cut_at_each_byte(start: Handheld, change: Change, then: fn(Handheld)) -> Int {
   var whole = Rig.restarted(start)
   earlier = whole.log()
-  whole.attempt(change)
+  _ = try_change(edit whole, change)
   later = whole.log()
 
   size = whole.handheld.nest_bytes_written - start.nest_bytes_written
   for cut in 0..=size {
     var rig = Rig.restarted(start)
     rig.handheld.cut_power_after(cut)
-    rig.attempt(change)
+    _ = try_change(edit rig, change)  // After a power cut, nobody sees the driver's answer.
     expect rig.handheld.is_power_cut()
 
     log = Rig.restarted(rig.handheld).log()
@@ -56,8 +33,9 @@ fn cut_at_each_byte(start: Handheld, change: Change, then: fn(Handheld)) -> Int 
 test "a power cut at any byte of a change, and then of startup, leaves the log before or after it" {
   set_time_limit(120s)
   change = each(Change.all)
-  start = handheld_with(3).0
-  expect cut_at_each_byte(start, change, handheld => {
+  var rig = Rig.after_first_refresh()
+  _ = rig.mark_nests(3)
+  expect cut_at_each_byte(rig.handheld, change, handheld => {
     restarted = Rig.restarted(handheld)
     for cut in 0..restarted.handheld.nest_bytes_written - handheld.nest_bytes_written {
       expect Rig.restarted(Rig.restarted(handheld, cut).handheld).log() == restarted.log()
@@ -68,14 +46,18 @@ test "a power cut at any byte of a change, and then of startup, leaves the log b
 test "so does a second cut, at any byte of the next driver's first change" {
   set_time_limit(120s)
   (first, second) = (each(Change.all), each(Change.all))
-  _ = cut_at_each_byte(handheld_with(3).0, first, handheld => {
+  var rig = Rig.after_first_refresh()
+  _ = rig.mark_nests(3)
+  _ = cut_at_each_byte(rig.handheld, first, handheld => {
     _ = cut_at_each_byte(Rig.restarted(handheld).handheld, second, _ => {})
   })
 }
 
 test "any one page of a full log can be overwritten, and nothing is lost or stopped" {
   set_time_limit(120s)
-  (full, nests) = handheld_with(100)
+  var filled = Rig.after_first_refresh()
+  nests = filled.mark_nests(100)
+  full = filled.handheld
   damage = each(0..3)
   var rng = random.new(damage)
   for page in 0..256 {
@@ -104,25 +86,25 @@ test "a page that takes no writes doesn't stop 100 nests from being saved" {
   set_time_limit(120s)
   var rig = Rig.after_first_refresh()
   rig.handheld.stuck_nest_page = each(0..256)
-  nests = List.filled_by(100, _ => rig.mark_nest())
-  expect nests.map(nest => nest.number) == List.filled_by(100, at => at + 1)
+  nests = rig.mark_nests(100)
   rig.lose_power(1m)
   expect rig.log() == nests
 }
 
 test "with many bad pages, the nests that can be read keep their numbers" (seed: Int) {
-  var (handheld, nests) = handheld_with(20)
+  var rig = Rig.after_first_refresh()
+  nests = rig.mark_nests(20)
   var rng = random.new(seed), spoiled = Set<Int>()
   for _ in 0..rng.below(40) { spoiled.add(rng.below(40)) }
   for page in spoiled {
-    handheld.nest_pages[page][rng.below(64)] ^= u8(1) << rng.below(8)
+    rig.handheld.nest_pages[page][rng.below(64)] ^= u8(1) << rng.below(8)
   }
 
   // In a blank memory, each nest takes the next two pages.
   readable = nests.filter(
     nest => not spoiled.has(2 * nest.number - 2) or not spoiled.has(2 * nest.number - 1)
   )
-  var rig = Rig.restarted(handheld)
+  rig = Rig.restarted(rig.handheld)
   expect rig.log() == readable
   added = rig.mark_nest()
   expect readable.all(nest => nest.number < added.number) and rig.log() == readable + [added]

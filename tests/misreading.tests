@@ -1,10 +1,8 @@
 // A nest memory that gives bad reads for a while.
 
-import nestfix { Nest, NoSuchNest }
+import nestfix { NoSuchNest }
 import /hardware { NestPage }
 import ./rig { Rig, all_nest_pages, is_at }
-
-fn Rig.mark_nests(edit self, count: Size) -> List<Nest> { List.filled_by(count, _ => @mark_nest()) }
 
 fn Rig.restart_misreading(edit self, take pages: List<NestPage>) {
   @handheld.unreadable_nest_pages = pages
@@ -37,19 +35,19 @@ test "one unreadable page of a blank memory stops nothing" {
   rig.lose_power(1m)
   nests = rig.mark_nests(3)
   rig.lose_power(1m)
-  expect nests.map(nest => nest.number) == [1, 2, 3] and rig.log() == nests
+  expect rig.log() == nests
 }
 
 test "a misread startup loses no nest, and the numbering carries on" {
   var rig = Rig.new()
   _ = rig.mark_nests(3)
   rig.start_new_night()
-  nests = rig.mark_nests(5)
+  nests = rig.mark_nests(5, first_number: 4)
 
   rig.restart_misreading(each(all_nest_pages, [0, 1, 2], [8, 9], [1, 3, 4, 5, 9]))
-  added = rig.mark_nests(2)
+  added = rig.mark_nests(2, first_number: 9)
   rig.lose_power(1m)
-  expect added.map(nest => nest.number) == [9, 10] and rig.log() == nests + added
+  expect rig.log() == nests + added
 }
 
 test "a press isn't saved while a new night's two pages are loose, and uses no number" {
@@ -124,7 +122,6 @@ test "two loose pages stop every change that meets both, until they work again" 
   rig.handheld.loose_nest_pages = [0, 5]
   rig.lose_power(1m)
   nests = rig.mark_nests(2)
-  expect nests.map(nest => nest.number) == [1, 2]
 
   for has_lost_power in [false, true] {
     if has_lost_power { rig.lose_power(1m) }

@@ -1,31 +1,13 @@
 // A change that the nest memory refuses, though one of its writes got through.
 
+import ./changes { Change, try_change }
 import ./rig { Rig }
 
-type Change = mark | retake | strike_out | new_night
-
-fn Rig.is_saved(edit self, change: Change) -> Bool {
-  match change {
-    :mark => return @mark().0 is not :not_saved(_, :memory_failed)
-    :retake => return @retake(3) is not :retaken(_, :not_saved)
-    :strike_out => @strike_out(2) catch :memory_failed { return false }
-    :new_night => @start_new_night() catch :memory_failed { return false }
-  }
-
-  true
-}
-
-fn rig_with_three_nests() -> Rig {
-  var rig = Rig.new()
-  _ = [rig.mark_nest(), rig.mark_nest(), rig.mark_fair_nest()]
-  rig
-}
-
 test "a change that's refused as the memory comes loose is gone after one poll" {
-  var rig = rig_with_three_nests()
-  nests = rig.log()
+  var rig = Rig.new()
+  nests = rig.mark_nests(3)
   rig.handheld.nest_writes_until_loose = 1
-  expect not rig.is_saved(each(Change.all))
+  expect try_change(edit rig, each(Change.all)) == :refused
 
   rig.mend_nest_memory()
   expect rig.poll() is none
@@ -34,10 +16,10 @@ test "a change that's refused as the memory comes loose is gone after one poll" 
 }
 
 test "if it comes loose after the second write, the change is saved and keeps both copies" {
-  var rig = rig_with_three_nests()
-  earlier = rig.log()
+  var rig = Rig.new()
+  earlier = rig.mark_nests(3)
   rig.handheld.nest_writes_until_loose = 2
-  expect rig.is_saved(each(Change.all)) and rig.log() != earlier
+  expect try_change(edit rig, each(Change.all)) == :accepted and rig.log() != earlier
   later = rig.log()
 
   rig.mend_nest_memory()
@@ -48,10 +30,10 @@ test "if it comes loose after the second write, the change is saved and keeps bo
 }
 
 test "a refused change is still undone after polls with a loose memory, and then polls write nothing" {
-  var rig = rig_with_three_nests()
-  nests = rig.log()
+  var rig = Rig.new()
+  nests = rig.mark_nests(3)
   rig.handheld.nest_writes_until_loose = 1
-  expect not rig.is_saved(:new_night) and rig.poll() is none and rig.poll() is none
+  expect try_change(edit rig, :new_night) == :refused and rig.poll() is none and rig.poll() is none
 
   rig.mend_nest_memory()
   expect rig.poll() is none
@@ -62,11 +44,12 @@ test "a refused change is still undone after polls with a loose memory, and then
 }
 
 test "if the power goes before that poll, a refused change is wholly made or not at all" {
-  var rig = rig_with_three_nests(), sound = rig_with_three_nests()
+  var rig = Rig.new(), sound = Rig.new()
+  earlier = rig.mark_nests(3)
+  _ = sound.mark_nests(3)
   change = each(Change.all)
-  earlier = rig.log()
   rig.handheld.nest_writes_until_loose = 1
-  expect not rig.is_saved(change) and sound.is_saved(change)
+  expect try_change(edit rig, change) == :refused and try_change(edit sound, change) == :accepted
 
   rig.mend_nest_memory()
   cut = each(0..64)

@@ -111,6 +111,13 @@ pub fn Rig.mark_fair_nest(edit self) -> Nest {
   nest
 }
 
+// Marks nests, and checks their numbers. The last has a fair fix, which a retake can replace.
+pub fn Rig.mark_nests(edit self, count: Size, first_number: Int = 1) -> List<Nest> {
+  nests = List.filled_by(count, at => if at < count - 1 { @mark_nest() } else { @mark_fair_nest() })
+  expect nests.map(nest => nest.number) == List.filled_by(count, at => first_number + at)
+  nests
+}
+
 pub fn Rig.retake(edit self, number: Int) -> Outcome {
   @begin_retake(number)
   @answer()
