@@ -4,7 +4,7 @@ import random
 import ../hardware { NestMemory, NestPage }
 import /simulator { Handheld }
 
-// This follows the ticket, and knows nothing of pages.
+// This follows the log's rules in README.md and NOTES.md, and knows nothing of pages.
 data Model { nests: List<Nest> = [], last_number: Int = 0, marked_tonight: Int = 0 }
 
 type Action = add(Fix, Moment?) | retake(Nest, Fix) | strike_out(Int) | new_night

@@ -11,7 +11,7 @@ fn rig_under_palms() -> Rig {
   rig
 }
 
-test "bad reads during one poll don't stop later presses" {
+test "bad reads of orbit data during one poll don't stop later presses" {
   var rig = rig_under_palms()
   rig.begin_press()
   rig.handheld.are_orbits_unreadable = true
@@ -26,7 +26,7 @@ test "bad reads during one poll don't stop later presses" {
   }
 }
 
-test "nor do bad reads during startup" {
+test "bad reads of orbit data during startup don't stop later presses" {
   var rig = rig_under_palms()
   rig.handheld.are_orbits_unreadable = true
   rig.lose_power(1s)

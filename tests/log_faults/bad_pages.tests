@@ -1,57 +1,8 @@
-// The log under power cuts and bad pages, through the whole driver.
+// Pages of the nest memory that stay bad, while the rest of it works.
 
 import nestfix { Nest }
 import random
-import /simulator { Handheld }
-import ./changes { Change, try_change }
-import ./rig { Rig, is_at }
-
-// Cuts the power at each byte that a change writes, and checks that a new driver lists the log from
-// before the change or after it. `then` gets the handheld as each cut left it. Returns how many
-// bytes the whole change writes.
-fn cut_at_each_byte(start: Handheld, change: Change, then: fn(Handheld)) -> Int {
-  var whole = Rig.restarted(start)
-  earlier = whole.log()
-  _ = try_change(edit whole, change)
-  later = whole.log()
-
-  size = whole.handheld.nest_bytes_written - start.nest_bytes_written
-  for cut in 0..=size {
-    var rig = Rig.restarted(start)
-    rig.handheld.cut_power_after(cut)
-    _ = try_change(edit rig, change)  // After a power cut, nobody sees the driver's answer.
-    expect rig.handheld.is_power_cut()
-
-    log = Rig.restarted(rig.handheld).log()
-    expect (log == earlier and cut < size) or (log == later and (cut > 0 or size == 0))
-    then(rig.handheld)
-  }
-
-  size
-}
-
-test "a power cut at any byte of a change, and then of startup, leaves the log before or after it" {
-  set_time_limit(120s)
-  change = each(Change.all)
-  var rig = Rig.after_first_refresh()
-  _ = rig.mark_nests(3)
-  expect cut_at_each_byte(rig.handheld, change, handheld => {
-    restarted = Rig.restarted(handheld)
-    for cut in 0..restarted.handheld.nest_bytes_written - handheld.nest_bytes_written {
-      expect Rig.restarted(Rig.restarted(handheld, cut).handheld).log() == restarted.log()
-    }
-  }) == 128
-}
-
-test "so does a second cut, at any byte of the next driver's first change" {
-  set_time_limit(120s)
-  (first, second) = (each(Change.all), each(Change.all))
-  var rig = Rig.after_first_refresh()
-  _ = rig.mark_nests(3)
-  _ = cut_at_each_byte(rig.handheld, first, handheld => {
-    _ = cut_at_each_byte(Rig.restarted(handheld).handheld, second, _ => {})
-  })
-}
+import ../rig { Rig, is_at }
 
 test "any one page of a full log can be overwritten, and nothing is lost or stopped" {
   set_time_limit(120s)
@@ -108,4 +59,36 @@ test "with many bad pages, the nests that can be read keep their numbers" (seed:
   expect rig.log() == readable
   added = rig.mark_nest()
   expect readable.all(nest => nest.number < added.number) and rig.log() == readable + [added]
+}
+
+test "one unreadable page of a blank memory stops nothing" {
+  set_time_limit(120s)
+  var rig = Rig.new()
+  rig.handheld.unreadable_nest_pages = [each(0..256)]
+  if each(false, true) {
+    rig.handheld.loose_nest_pages = rig.handheld.unreadable_nest_pages
+  }
+
+  rig.lose_power(1m)
+  nests = rig.mark_nests(3)
+  rig.lose_power(1m)
+  expect rig.log() == nests
+}
+
+test "two loose pages stop every change that meets both, until they work again" {
+  var rig = Rig.new()
+  rig.handheld.loose_nest_pages = [0, 5]
+  rig.lose_power(1m)
+  nests = rig.mark_nests(2)
+
+  for has_lost_power in [false, true] {
+    if has_lost_power { rig.lose_power(1m) }
+    expect rig.mark().0 is :not_saved(_, :memory_failed)
+    expect rig.strike_out(1) fails :memory_failed
+    expect rig.start_new_night() fails :memory_failed
+    expect rig.log() == nests
+  }
+
+  rig.mend_nest_memory()
+  expect rig.mark_nest().number == 3
 }

@@ -1,7 +1,8 @@
 // A change that the nest memory refuses, though one of its writes got through.
 
 import ./changes { Change, try_change }
-import ./rig { Rig }
+import ../rig { Rig }
+import ./volunteer { Volunteer }
 
 test "a change that's refused as the memory comes loose is gone after one poll" {
   var rig = Rig.new()
@@ -15,7 +16,7 @@ test "a change that's refused as the memory comes loose is gone after one poll" 
   expect rig.log() == nests and rig.mark_nest().number == 4
 }
 
-test "if it comes loose after the second write, the change is saved and keeps both copies" {
+test "a change is saved, and keeps both copies, if the memory comes loose after its second write" {
   var rig = Rig.new()
   earlier = rig.mark_nests(3)
   rig.handheld.nest_writes_until_loose = 2
@@ -43,7 +44,7 @@ test "a refused change is still undone after polls with a loose memory, and then
   expect rig.log() == nests
 }
 
-test "if the power goes before that poll, a refused change is wholly made or not at all" {
+test "a refused change is wholly made or not at all, if the power goes before a poll has undone it" {
   var rig = Rig.new(), sound = Rig.new()
   earlier = rig.mark_nests(3)
   _ = sound.mark_nests(3)
@@ -57,4 +58,27 @@ test "if the power goes before that poll, a refused change is wholly made or not
   _ = rig.poll()
   rig.lose_power(1m)
   expect rig.log() == if cut == 0 { sound.log() } else { earlier }
+}
+
+test "no refused change takes effect once the driver has been polled with a working memory" (
+  seed: Int,
+) {
+  var volunteer = Volunteer.new(seed)
+  for _ in 0..4 {
+    for _ in 0..=volunteer.rng.below(4) {
+      match volunteer.rng.below(4) {
+        0 => volunteer.rig.mend_nest_memory()
+        1 => volunteer.rig.handheld.unreadable_nest_pages = volunteer.some_pages()
+        else => volunteer.rig.handheld.nest_writes_until_loose = volunteer.rng.below(5)
+      }
+
+      _ = volunteer.change()
+      expect volunteer.rig.log() == volunteer.nests
+    }
+
+    volunteer.rig.mend_nest_memory()
+    if volunteer.rng.chance(0.3) { volunteer.rig.begin_press() }
+    expect volunteer.rig.poll() is none
+    volunteer.check_after_good_startup()
+  }
 }

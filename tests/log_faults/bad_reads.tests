@@ -2,7 +2,8 @@
 
 import nestfix { NoSuchNest }
 import /hardware { NestPage }
-import ./rig { Rig, all_nest_pages, is_at }
+import ../rig { Rig, all_nest_pages, is_at }
+import ./volunteer { Volunteer }
 
 fn Rig.restart_misreading(edit self, take pages: List<NestPage>) {
   @handheld.unreadable_nest_pages = pages
@@ -22,20 +23,6 @@ test "presses that aren't saved, as the memory can't be read, leave the log alon
   rig.mend_nest_memory()
   rig.lose_power(1m)
   expect rig.log() == nests and rig.mark_nest().number == 6
-}
-
-test "one unreadable page of a blank memory stops nothing" {
-  set_time_limit(120s)
-  var rig = Rig.new()
-  rig.handheld.unreadable_nest_pages = [each(0..256)]
-  if each(false, true) {
-    rig.handheld.loose_nest_pages = rig.handheld.unreadable_nest_pages
-  }
-
-  rig.lose_power(1m)
-  nests = rig.mark_nests(3)
-  rig.lose_power(1m)
-  expect rig.log() == nests
 }
 
 test "a misread startup loses no nest, and the numbering carries on" {
@@ -117,20 +104,50 @@ test "nests that startup missed can't be struck out or retaken until a press has
   expect rig.driver.reserved_nests() == 17
 }
 
-test "two loose pages stop every change that meets both, until they work again" {
-  var rig = Rig.new()
-  rig.handheld.loose_nest_pages = [0, 5]
-  rig.lose_power(1m)
-  nests = rig.mark_nests(2)
-
-  for has_lost_power in [false, true] {
-    if has_lost_power { rig.lose_power(1m) }
-    expect rig.mark().0 is :not_saved(_, :memory_failed)
-    expect rig.strike_out(1) fails :memory_failed
-    expect rig.start_new_night() fails :memory_failed
-    expect rig.log() == nests
+test "a memory that can't be read from startup on costs no nest, and repeats no number" (
+  seed: Int,
+) {
+  var volunteer = Volunteer.new(seed)
+  volunteer.rig.handheld.unreadable_nest_pages = all_nest_pages
+  for _ in 0..2 {
+    volunteer.rig.lose_power(1s)
+    for _ in 0..3 { expect not volunteer.change() }
   }
 
-  rig.mend_nest_memory()
-  expect rig.mark_nest().number == 3
+  volunteer.check_after_good_startup()
+}
+
+test "any pages that are misread during startups alone cost no nest, and repeat no number" (
+  seed: Int,
+) {
+  var volunteer = Volunteer.new(seed)
+  for _ in 0..6 {
+    volunteer.rig.handheld.unreadable_nest_pages = volunteer.some_pages()
+    volunteer.rig.lose_power(1s)
+    volunteer.rig.mend_nest_memory()
+    for _ in 0..volunteer.rng.below(3) { expect volunteer.change() or volunteer.change() }
+  }
+
+  volunteer.check_after_good_startup()
+}
+
+fn press_with_loose_pages(seed: Int) {
+  var volunteer = Volunteer.new(seed)
+  volunteer.rig.handheld.loose_nest_pages = volunteer.some_pages()
+  volunteer.rig.lose_power(1s)
+  for _ in 0..=volunteer.rng.below(3) { _ = volunteer.mark() }
+
+  volunteer.rig.mend_nest_memory()
+  for _ in 0..volunteer.rng.below(3) { expect volunteer.mark() or volunteer.mark() }
+  volunteer.check_after_good_startup()
+}
+
+test "pages that are loose from startup until after some presses cost no nest or number" (
+  seed: Int,
+) {
+  press_with_loose_pages(seed)
+}
+
+test "loose pages whose bad reads begin as a wipe does repeat no number" {
+  press_with_loose_pages(13066)
 }

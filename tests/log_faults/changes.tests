@@ -1,7 +1,7 @@
 // Each kind of change to the log, for tests that try them all on the log of `mark_nests(3)`.
 
 import nestfix { NoSuchNest }
-import ./rig { Rig }
+import ../rig { Rig }
 
 pub type Change = mark | retake | strike_out | new_night
 
