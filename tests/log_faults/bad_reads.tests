@@ -131,7 +131,9 @@ test "any pages that are misread during startups alone cost no nest, and repeat 
   volunteer.check_after_good_startup()
 }
 
-fn press_with_loose_pages(seed: Int) {
+test "pages that are loose from startup until after some presses cost no nest or number" (
+  seed: Int,
+) {
   var volunteer = Volunteer.new(seed)
   volunteer.rig.handheld.loose_nest_pages = volunteer.some_pages()
   volunteer.rig.lose_power(1s)
@@ -142,12 +144,17 @@ fn press_with_loose_pages(seed: Int) {
   volunteer.check_after_good_startup()
 }
 
-test "pages that are loose from startup until after some presses cost no nest or number" (
-  seed: Int,
-) {
-  press_with_loose_pages(seed)
-}
+test "loose pages whose bad reads begin as a wipe or a record does repeat no number" {
+  var rig = Rig.new()
+  nests = rig.mark_nests(2)
+  start = each("W", "WW", "WWW", "N", "NE", "NES")
+  rig.handheld.bad_read[..start.size].copy_from(start)
+  rig.handheld.loose_nest_pages = [2, 3]  // These hide nest 2.
+  rig.lose_power(1m)
+  expect rig.log() == nests[..1] and rig.mark().0 is :not_saved(_, :memory_failed)
 
-test "loose pages whose bad reads begin as a wipe does repeat no number" {
-  press_with_loose_pages(13066)
+  rig.mend_nest_memory()
+  added = rig.mark_nest()
+  rig.lose_power(1m)
+  expect added.number == 3 and rig.log() == nests + [added]
 }
